@@ -1,0 +1,74 @@
+// Works out what some words mean, from those words alone. Nothing here can see how a speech would
+// have gone on.
+import ./clauses { Clause, Meaning, words_of }
+
+// A complete statement is any prefaces, then one main clause, then any flourishes and twists.
+pub spec fn is_statement(clauses: [Clause]) -> Bool {
+  any main in 0..clauses.size {
+    clauses[main].role is :main(_)
+      and (every i in 0..main { clauses[i].role is :preface })
+      and (every i in main + 1..clauses.size { clauses[i].role is :flourish | :twist(_) })
+  }
+}
+
+// Returns none unless the words are a complete statement.
+pub fn understand(phrasebook: [Clause], words: [Text]) -> Meaning? {
+  claim if result is some(meaning) {
+    parse(phrasebook, words) is some(clauses)
+      and words_of(clauses) == words
+      and is_statement(clauses)
+      and has_last_say(clauses, meaning)
+  }
+
+  meaning_of(try parse(phrasebook, words))
+}
+
+// Splits the words into whole clauses, and returns none if any words are left over.
+pub fn parse(phrasebook: [Clause], words: [Text]) -> List<Clause>? {
+  claim if result is some(found) { words_of(found) == words }
+  claim if result is some(found) {
+    every clause in found { phrasebook.has(clause) }
+  }
+
+  var clauses = List<Clause>(), used = 0
+  while used < words.size {
+    invariant 0 <= used <= words.size and words_of(clauses) == words[..used]
+
+    clause = try longest_opening(phrasebook, words[used..])
+    used += clause.words.size
+    clauses.push(clause)
+  }
+
+  clauses
+}
+
+fn longest_opening(phrasebook: [Clause], words: [Text]) -> Clause? {
+  phrasebook.filter(clause => opens(clause, words)).max_by(clause => clause.words.size)
+}
+
+fn opens(clause: Clause, words: [Text]) -> Bool {
+  0 < clause.words.size <= words.size and words[..clause.words.size] == clause.words
+}
+
+// Some clause has this meaning, and only flourishes come after it.
+pub spec fn has_last_say(clauses: [Clause], meaning: Meaning) -> Bool {
+  any last in 0..clauses.size {
+    (clauses[last].role == :main(meaning) or clauses[last].role == :twist(meaning))
+      and every i in last + 1..clauses.size { clauses[i].role is :flourish }
+  }
+}
+
+fn meaning_of(clauses: [Clause]) -> Meaning? {
+  claim (result is not none) == is_statement(clauses)
+  claim if result is some(meaning) { has_last_say(clauses, meaning) }
+
+  main = try clauses.find_where(clause => clause.role is not :preface)
+  if clauses[main].role is not :main(_) { return none }
+  if clauses[main + 1..].any(clause => clause.role is :preface | :main(_)) { return none }
+
+  last = try clauses.find_last_where(clause => clause.role is not :flourish)
+  match clauses[last].role {
+    :main(meaning) | :twist(meaning) => meaning
+    else => none
+  }
+}

@@ -1,0 +1,15 @@
+// A transcript is a list of lines. It holds bare words, with no trace of what they were meant to
+// mean or of how they would have gone on.
+import ./clauses { join_words }
+
+pub type Speaker = player | rival
+
+pub data Line { speaker: Speaker, words: List<Text>, is_cut_off: Bool }
+
+pub fn Line.ending(self) -> Str {
+  if @is_cut_off { "—" } else if @speaker == :rival { "!" } else { "." }
+}
+
+pub fn Line.text(self) -> Text { join_words(@words) + @ending() }
+
+pub fn rival_turns(transcript: [Line]) -> Size { transcript.count(line => line.speaker == :rival) }
