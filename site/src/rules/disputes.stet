@@ -1,0 +1,46 @@
+// A dispute is what the player needs to hear, and all that the rival knows how to say.
+import ./clauses { Clause, Point }
+import ./judge { Outcome, Record }
+import ./prefaces
+import ./recipes { Recipe, retraction }
+import ./transcript { Line, rival_turns }
+
+// The rival argues about something that the player needs, and digresses about anything else.
+pub type Move = argue | digress | bluster | accuse | retract
+
+pub data Dispute {
+  complaints: List<Text>,
+  demands: List<Point>,
+  arguments: List<Recipe>,
+  digressions: List<Recipe>,
+  blusters: List<Recipe>,
+  accusations: List<Recipe> = [],
+
+  // The lamp has a drop of oil for each of these moves.
+  plan: List<Move>,
+}
+
+// Every clause that the rival could say, which is all the language that the judge needs.
+pub fn Dispute.phrasebook(self) -> List<Clause> {
+  body = @recipes().flat_map(recipe => recipe.slots.flat_map(slot => slot))
+  var openers = prefaces.to_begin + prefaces.after_finishing + prefaces.after_a_cut
+  for clause in body {
+    if clause.role is :main(:concedes(point)) | :twist(:concedes(point)) {
+      openers.append(prefaces.after_conceding(point))
+    }
+  }
+
+  openers + body
+}
+
+pub fn Dispute.recipes(self) -> List<Recipe> {
+  @arguments + @digressions + @blusters + @accusations + @demands.map(retraction)
+}
+
+pub fn Dispute.record(self, transcript: [Line]) -> Record { Record(@phrasebook(), transcript) }
+
+pub fn Dispute.oil_left(self, transcript: [Line]) -> Int { @plan.size - rival_turns(transcript) }
+
+pub fn Dispute.outcome(self, transcript: [Line]) -> Outcome? {
+  @record(transcript).outcome(@demands, @oil_left(transcript))
+}

@@ -1,0 +1,17 @@
+// The rival opens each speech by reacting to how the last one ended. These are all commands,
+// questions and exclamations, so that none of them is a statement.
+import ./clauses { Clause, Point }
+
+pub const to_begin = prefaces(["Listen well, bird!", "Hear me, Judge!"])
+pub const after_finishing = prefaces(["And another thing!", "Mark this too!"])
+pub const after_a_cut = prefaces(["Let me finish!", "Will you let me finish?", "Now, where was I?"])
+
+pub fn after_conceding(point: Point) -> List<Clause> {
+  prefaces([
+    "Never mind {point.subject}!",
+    "Wait! Forget {point.subject}!",
+    "Enough about {point.subject}!",
+  ])
+}
+
+fn prefaces(texts: [Str]) -> List<Clause> { texts.map(text => Clause(text, :preface)) }

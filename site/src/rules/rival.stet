@@ -1,0 +1,72 @@
+// What the rival says next. The rival has no memory but the transcript, and even the dice are
+// seeded from its words.
+import random { Rng }
+import ./clauses { Clause, Point, join_words }
+import ./disputes { Dispute, Move }
+import ./judge { Record }
+import ./prefaces
+import ./recipes { Recipe, pick, retraction }
+import ./transcript { Line, dice, rival_turns }
+
+pub const hottest_temper = 4
+
+type Aim = argue(Point) | retract(Point) | digress | bluster | accuse
+
+// The dispute has to be open, so that there's oil in the lamp and a demand left to argue about.
+pub fn next_speech(dispute: Dispute, transcript: [Line]) -> List<Text> {
+  var rng = dice(transcript)
+  record = dispute.record(transcript)
+  aim = choose_aim(dispute.plan[rival_turns(transcript)], dispute.demands, record, edit rng)
+  recipe = pick(freshest(recipes_for(dispute, aim), transcript), edit rng)
+  preface = pick(reactions(transcript, record), edit rng)
+  preface.words + recipe.build(edit rng).flat_map(clause => clause.words)
+}
+
+fn choose_aim(move: Move, demands: [Point], record: Record, edit rng: Rng) -> Aim {
+  // The rival never takes back what wasn't said, or wastes an argument on what's been conceded.
+  claim if result is :retract(point) { record.holds(point) }
+  claim if result is :argue(point) { demands.has(point) and not record.holds(point) }
+
+  conceded = demands.filter(point => record.holds(point))
+  match move {
+    :retract if not conceded.is_empty() => :retract(pick(conceded, edit rng))
+    :retract | :argue => :argue(pick(demands.filter(point => not record.holds(point)), edit rng))
+    :digress => :digress
+    :bluster => :bluster
+    :accuse => :accuse
+  }
+}
+
+fn recipes_for(dispute: Dispute, aim: Aim) -> List<Recipe> {
+  match aim {
+    :argue(point) => dispute.arguments.filter(recipe => recipe.risks(point))
+    :retract(point) => [retraction(point)]
+    :digress => dispute.digressions
+    :bluster => dispute.blusters
+    :accuse => dispute.accusations
+  }
+}
+
+// Leaves out the recipes whose main clause has been heard already, unless that's all of them.
+fn freshest(recipes: [Recipe], transcript: [Line]) -> List<Recipe> {
+  heard = transcript.map(line => line.text()).join("\n")
+  fresh = recipes.filter(recipe => not heard.contains(join_words(recipe.slots[0][0].words)))
+  if fresh.is_empty() { recipes } else { fresh }
+}
+
+fn reactions(transcript: [Line], record: Record) -> List<Clause> {
+  last = transcript.find_last_where(line => line.speaker == :rival) else return prefaces.to_begin
+  if record.meanings[last] is some(:concedes(point)) { return prefaces.after_conceding(point) }
+  if transcript[last].is_cut_off { prefaces.after_a_cut } else { prefaces.after_finishing }
+}
+
+// Each interruption heats the rival by one degree, and each finished speech cools by two.
+pub fn temper(transcript: [Line]) -> Int {
+  var heat = 0
+  for line in transcript {
+    if line.speaker == :player { continue }
+    heat = if line.is_cut_off { min(heat + 1, hottest_temper) } else { max(heat - 2, 0) }
+  }
+
+  heat
+}

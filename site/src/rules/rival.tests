@@ -1,0 +1,52 @@
+import ../disputes/goat
+import ./clauses { split_words }
+
+fn cut(text: Str) -> Line {
+  Line { speaker: :rival, words: split_words(text), is_cut_off: true }
+}
+
+fn finished(text: Str) -> Line { Line { ..cut(text), is_cut_off: false } }
+
+// The player's remark is only there to shake the dice.
+fn reply(dispute: Dispute, said: [Line], remark: Text) -> Text {
+  shake = Line { speaker: :player, words: [remark], is_cut_off: false }
+  join_words(next_speech(dispute, said + [shake]))
+}
+
+fn opens_with(speech: Str, choices: [Str]) -> Bool { choices.any(it => speech.starts_with(it)) }
+
+test "the rival regrets a promise only if it was made" (remark: Text) {
+  regrets = ["Never mind the goat!", "Wait! Forget the goat!", "Enough about the goat!"]
+  expect opens_with(reply(goat.dispute, [cut("You shall have my goat")], remark), regrets)
+
+  protests = ["Let me finish!", "Will you let me finish?", "Now, where was I?"]
+  expect opens_with(reply(goat.dispute, [cut("You shall have my")], remark), protests)
+
+  refusal = finished("You shall have my goat when fish wear boots")
+  expect opens_with(reply(goat.dispute, [refusal], remark), [
+    "And another thing!", "Mark this too!",
+  ])
+}
+
+test "the rival argues about the one demand that's left" (remark: Text) {
+  said = [cut("You shall have my goat"), cut("Your cabbages are magnificent")]
+  expect reply(goat.dispute, said, remark).contains("opened your gate")
+}
+
+test "the rival takes back a promise only if it was made" (remark: Text) {
+  dispute = Dispute { ..goat.dispute, plan: [:argue, :retract] }
+  expect reply(dispute, [cut("You shall have my goat")], remark)
+    .ends_with("the goat is hereby withdrawn")
+  expect not reply(dispute, [cut("You shall have my")], remark).contains("withdrawn")
+}
+
+test "the rival doesn't make the same digression twice" (remark: Text) {
+  expect not reply(goat.dispute, [cut("I am a fool for")], remark).contains("I am a fool")
+}
+
+test "interruptions heat the rival, and finishing cools" {
+  (hot, cool) = (cut("I"), finished("I"))
+  expect temper([hot, hot, hot]) == 3
+  expect temper([hot, hot, hot, hot, hot, hot, cool]) == 2
+  expect temper([cool, hot]) == 1
+}
