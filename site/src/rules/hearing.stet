@@ -1,0 +1,88 @@
+// A hearing in progress. The two puppets take turns, and a turn goes by one word at a time.
+import ./clauses { split_words }
+import ./disputes { Dispute }
+import ./judge { Outcome }
+import ./retorts { retort }
+import ./rival { next_speech }
+import ./transcript { Line, Speaker }
+
+pub type Hearing {
+  pub readonly dispute: Dispute,
+  pub readonly transcript: List<Line> = [],
+  pub readonly speaker: Speaker = :player,
+  pub readonly outcome: Outcome? = none,
+
+  // The speech is private, so that no view can show a word before it's spoken.
+  speech: List<Text>,
+  pub readonly spoken: Size = 0,
+
+  // What the rival's last line was cut off from saying. It's only for the audience to enjoy.
+  pub readonly swallowed: List<Text> = [],
+}
+  claim @spoken <= @speech.size
+  claim if @speaker == :rival { @speech == next_speech(@dispute, @transcript) }
+  claim if @outcome is not none { @outcome == @dispute.outcome(@transcript) and @spoken == 0 }
+
+pub fn Hearing.new(take dispute: Dispute, complaint: Str) -> Hearing {
+  claim result.all_words().is_empty()
+
+  Hearing { dispute, speech: split_words(complaint) }
+}
+
+// The words of the current turn that have been spoken so far.
+pub fn Hearing.heard(self) -> [Text] { @speech[..@spoken] }
+
+pub spec fn Hearing.all_words(self) -> [Text] {
+  @transcript.flat_map(line => line.words) + @heard()
+}
+
+pub fn Hearing.can_interrupt(self) -> Bool { @speaker == :rival and @spoken > 0 }
+
+// Speaks the next word, or ends the turn if there are no more.
+pub fn Hearing.advance(edit self) {
+  // Each word that's spoken is kept, and no other.
+  claim if old @outcome is none and old @spoken < old @speech.size {
+    @heard() == old @heard() + [old @speech[@spoken]] and @transcript == old @transcript
+  } else {
+    @all_words() == old @all_words()
+  }
+
+  claim @transcript[..old @transcript.size] == old @transcript
+
+  if @outcome is not none { return }
+  if @spoken < @speech.size { @spoken += 1 } else { @end_turn() }
+}
+
+pub fn Hearing.interrupt(edit self) {
+  claim @all_words() == old @all_words()
+  claim if old @can_interrupt() {
+    @transcript.size == old @transcript.size + 1
+      and @transcript[..old @transcript.size] == old @transcript
+      and @transcript.last() is some(line)
+      and line.speaker == :rival
+      and line.words == old @heard()
+  } else {
+    identical(self, old self)
+  }
+
+  if @can_interrupt() { @end_turn() }
+}
+
+fn Hearing.end_turn(edit self) {
+  proved require @outcome is none
+
+  line = Line { speaker: @speaker, words: @heard(), is_cut_off: @spoken < @speech.size }
+  @transcript.push(line)
+  if @speaker == :rival {
+    @swallowed = @speech[@spoken..]
+    @speaker = :player
+    @speech = retort(@dispute, @transcript)
+  } else if @dispute.outcome(@transcript) is some(outcome) {
+    @outcome = outcome
+  } else {
+    @speaker = :rival
+    @speech = next_speech(@dispute, @transcript)
+  }
+
+  @spoken = 0
+}

@@ -1,0 +1,31 @@
+// The player's puppet answers each speech. Its lines are on the record, but never count.
+import ./clauses { Meaning, split_words }
+import ./disputes { Dispute }
+import ./recipes { pick }
+import ./transcript { Line, dice }
+
+pub fn retort(dispute: Dispute, transcript: [Line]) -> List<Text> {
+  var rng = dice(transcript)
+  meaning = dispute.record(transcript).meanings[transcript.size - 1]
+  split_words(pick(answers_to(meaning), edit rng))
+}
+
+fn answers_to(meaning: Meaning?) -> List<Str> {
+  match meaning {
+    some(:concedes(point)) => match point.kind {
+      :promise => ["I accept, with thanks", "How very generous", "Oh, I couldn't. But I shall"]
+      :admission => [
+        "I hope the judge caught that",
+        "How brave of you to say so",
+        "Well, well, well",
+      ]
+      :compliment => ["Why, thank you", "Stop, I am blushing", "I had no idea you felt that way"]
+    }
+    some(:retracts(_)) => ["Then you will say it again", "Easy come, easy go"]
+    some(:accuses) => ["That is an outrage", "I can explain, Judge"]
+    some(:refuses) => ["That may be a long wait", "It began so well"]
+    some(:denies) => ["We shall see about that", "A likely story"]
+    some(:insults) => ["Charming as ever", "I have heard worse from frogs"]
+    none => ["Pardon me, a fishbone", "Sorry, do go on", "Never mind, it has slipped my beak"]
+  }
+}
