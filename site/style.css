@@ -2,5 +2,7 @@
 @import "./styles/house.css";
 @import "./styles/theatre.css";
 @import "./styles/puppets.css";
+@import "./styles/captions.css";
+@import "./styles/paper.css";
 
 @palette { color: #e9a53c; gray: warm }

@@ -1,10 +1,16 @@
-import ./stage/theatre { Scene, Theatre }
+import ./game
+import ./views/court { Court }
+import ./views/playbill { Playbill }
 
 view Page() {
-  <div class="house dark">
+  <div class="house dark" on.keydown={hear_key(event)}>
     <header><h1>"Let Me Finish" <span aria-hidden="true">"—"</span></h1></header>
-    <main>
-      <Theatre scene={Scene {}}><p class="speech">"I will give you my goat—"</p></Theatre>
-    </main>
+    if game.current is some(hearing) { <Court hearing={hearing}/> } else { <Playbill/> }
   </div>
+}
+
+fn hear_key(event: KeyEvent) {
+  if not game.is_in_session or event.key != " " { return }
+  event.prevent_default()
+  if not event.repeat { game.interrupt() }
 }

@@ -41,3 +41,35 @@ h1 {
   font-style: italic;
   white-space: nowrap;
 }
+
+main {
+  display: grid;
+  grid-template: "stage side" auto "below side" 1fr / minmax(0, 1fr) 19rem;
+  gap: 0.8rem 1.1rem;
+}
+
+main > * { grid-area: below }
+main > .theatre { grid-area: stage }
+main > aside { grid-area: side }
+
+.court .theatre, .big {
+  cursor: pointer;
+  touch-action: manipulation;
+  user-select: none;
+  -webkit-user-select: none;
+  -webkit-tap-highlight-color: transparent;
+}
+
+.controls { display: flex; flex-wrap: wrap; align-content: start; justify-content: center; gap: 0.4rem 0.8rem }
+
+button.big { height: auto; padding: 0.6rem 1.2rem; font-size: 1.2rem; font-weight: 700 }
+button.primary { border: 0; background: var(--red); box-shadow: 0 3px 0 #5c140b; color: #fff4dc }
+button.primary:hover { background: #b93322 }
+
+#interrupt { flex: 0 1 22rem; font-size: 1.6rem; font-style: italic }
+#interrupt.waiting { background: #4a2a20; box-shadow: none; color: #c9ae8e; translate: 0 3px }
+
+@media (width < 52rem) {
+  main { grid-template: "stage" "side" "below" / minmax(0, 1fr) }
+  main.court { grid-template-areas: "stage" "below" "side" }
+}

@@ -44,3 +44,6 @@ pub fn Dispute.oil_left(self, transcript: [Line]) -> Int { @plan.size - rival_tu
 pub fn Dispute.outcome(self, transcript: [Line]) -> Outcome? {
   @record(transcript).outcome(@demands, @oil_left(transcript))
 }
+
+// The first demand is for the thing that stands on the stage.
+pub fn Dispute.prize(self) -> Point { @demands[0] }

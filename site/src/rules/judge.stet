@@ -63,7 +63,10 @@ pub fn Record.keepsakes(self, demands: [Point]) -> List<Point> {
 }
 
 // Each accusation that the rival completes is a black mark against the player.
-pub fn Record.black_marks(self) -> Size { @meanings.count(it => it == some(:accuses)) }
+pub fn Record.black_marks(self) -> Size {
+  // This has to use `is`. In a page, Stet 56 makes `it == some(:accuses)` true of every meaning.
+  @meanings.count(it => it is some(:accuses))
+}
 
 pub type Outcome = won | disgraced | out_of_oil
 

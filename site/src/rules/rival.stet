@@ -16,7 +16,9 @@ type Aim = argue(Point) | retract(Point) | digress | bluster | accuse
 pub fn next_speech(dispute: Dispute, transcript: [Line]) -> List<Text> {
   var rng = dice(transcript)
   record = dispute.record(transcript)
-  aim = choose_aim(dispute.plan[rival_turns(transcript)], dispute.demands, record, edit rng)
+  turn = rival_turns(transcript)
+  at_issue: List<Point> = if turn == 0 { [dispute.prize()] } else { copy dispute.demands }
+  aim = choose_aim(dispute.plan[turn], at_issue, record, edit rng)
   recipe = pick(freshest(recipes_for(dispute, aim), transcript), edit rng)
   preface = pick(reactions(transcript, record), edit rng)
   preface.words + recipe.build(edit rng).flat_map(clause => clause.words)

@@ -1,0 +1,100 @@
+// The screen on which a hearing is played.
+import ../game
+import ../rules/clauses { Meaning }
+import ../rules/hearing { Hearing }
+import ../rules/judge { Record }
+import ../rules/transcript { Line }
+import ../stage/puppet { Pose }
+import ../stage/theatre { Scene, Theatre }
+import ./captions { Swallowed, Words }
+import ./ruling { Ruling }
+
+pub view Court(hearing: Hearing) {
+  record = hearing.dispute.record(hearing.transcript)
+
+  <main class="court">
+    <Theatre scene={scene_of(hearing, record)} on.pointerdown={press(event)}>
+      <RivalCaption hearing={hearing} record={record}/>
+      <PlayerCaption hearing={hearing}/>
+    </Theatre>
+    <div class="controls"><InterruptButton is_ready={hearing.can_interrupt()}/></div>
+  </main>
+}
+
+// A press counts as it goes down, since the next word may be out by the time it comes up.
+fn press(event: PointerEvent) {
+  if event.button == 0 { game.interrupt() }
+}
+
+view InterruptButton(is_ready: Bool) {
+  <button
+    id="interrupt"
+    class="primary big"
+    class.waiting={not is_ready}
+    autofocus
+    on.pointerdown={press(event)}
+    on.click={
+      // A click with no count comes from a key or a screen reader, so no pointer went down for it.
+      if event.click_count == 0 { game.interrupt() }
+    }
+  >
+    "Interrupt!"
+  </button>
+}
+
+// The rival's last line stays up, with its ruling, until the next one begins.
+view RivalCaption(hearing: Hearing, record: Record) {
+  last = if hearing.can_interrupt() { none } else { last_rival_line(hearing) }
+  words = if last is some(at) { hearing.transcript[at].words[..] } else { hearing.heard() }
+
+  <p class="speech">
+    <span class="said" aria-live="assertive">
+      <Words words={words}/>
+      if last is some(at) { {hearing.transcript[at].ending()} }
+    </span>
+    if last is not none { <Swallowed words={hearing.swallowed}/> }
+  </p>
+  <div class="bench" role="status">
+    if last is some(at) {
+      <Ruling meaning={record.meanings[at]} rival={game.quarrel.rival}/>
+    }
+  </div>
+}
+
+view PlayerCaption(hearing: Hearing) {
+  if hearing.can_interrupt() { return }
+
+  ended: read Line? = if hearing.speaker == :rival { hearing.transcript.last() } else { none }
+
+  <p class="retort" class.opening={last_rival_line(hearing) is none}>
+    <Words words={if ended is some(line) { line.words[..] } else { hearing.heard() }}/>
+    if ended is some(line) { {line.ending()} }
+  </p>
+}
+
+fn last_rival_line(hearing: Hearing) -> Int? {
+  hearing.transcript.find_last_where(line => line.speaker == :rival)
+}
+
+fn scene_of(hearing: Hearing, record: Record) -> Scene {
+  var scene = Scene { is_prize_won: record.holds(hearing.dispute.prize()) }
+  if hearing.can_interrupt() {
+    scene.rival = :talking(hearing.spoken)
+    return scene
+  }
+
+  if last_rival_line(hearing) is some(at) {
+    (scene.player, scene.rival) = reactions(record.meanings[at], hearing.transcript[at].is_cut_off)
+  }
+
+  if hearing.spoken > 0 { scene.player = :talking(hearing.spoken) }
+  scene
+}
+
+// How the player and the rival take a line.
+table reactions(meaning: Meaning?, is_cut_off: Bool) -> (Pose, Pose) {
+  some(:concedes(_))                   | _     => (:proud, :aghast)
+  some(:accuses) or some(:retracts(_)) | _     => (:slumped, :proud)
+  _                                    | true  => (:talking(1), :choked)
+  _                                    | false => (:listening, :proud)
+}
