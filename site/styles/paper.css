@@ -21,3 +21,44 @@
   border-left: 3px solid var(--red);
   font-style: italic;
 }
+
+.paper h3, .demands small, .gauges dt {
+  color: var(--faded-ink);
+  font-size: 0.72rem;
+  font-weight: 700;
+  letter-spacing: 0.09em;
+  text-transform: uppercase;
+}
+
+.paper h3 { padding-top: 0.6rem; border-top: 1px solid #6b4c3540; color: var(--red) }
+.paper .hint { color: var(--faded-ink); font-size: 0.9rem; font-style: italic }
+.paper > .big { margin-top: auto }
+
+.demands { display: grid; gap: 0.45rem }
+.demands li { display: flex; align-items: center; gap: 0.6rem; margin: 0; line-height: 1.15 }
+.demands small { display: block }
+.demands .held { color: var(--jade) }
+.court .demands { font-size: 1.15rem }
+
+.seal {
+  display: grid;
+  flex: none;
+  place-items: center;
+  width: 1.8rem;
+  height: 1.8rem;
+  border: 2px dashed #a98a63;
+  border-radius: 50%;
+}
+
+.held .seal { border: 0; background: var(--jade); color: white; animation: stamp 0.3s }
+.keepsakes { color: var(--jade) }
+
+.paper .gauges { display: grid; grid-template-columns: 1fr; gap: 0.6rem; margin-top: auto }
+.gauges > div { display: flex; flex-wrap: wrap; align-items: center; justify-content: space-between }
+.gauges .hint { width: 100% }
+.pips { display: flex; gap: 3px }
+.pips i { width: 14px; height: 14px; border: 1px solid #a98a63; border-radius: 50%; transition: background 0.4s }
+.pips .lit { border-color: transparent; background: var(--ink) }
+.oil i { width: 10px; height: 10px; border-top-left-radius: 0; rotate: 45deg }
+.oil .lit { background: #c67a12 }
+.temper .lit { background: var(--red) }

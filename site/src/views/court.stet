@@ -8,6 +8,7 @@ import ../stage/puppet { Pose }
 import ../stage/theatre { Scene, Theatre }
 import ./captions { Swallowed, Words }
 import ./ruling { Ruling }
+import ./slate { Slate }
 
 pub view Court(hearing: Hearing) {
   record = hearing.dispute.record(hearing.transcript)
@@ -18,6 +19,7 @@ pub view Court(hearing: Hearing) {
       <PlayerCaption hearing={hearing}/>
     </Theatre>
     <div class="controls"><InterruptButton is_ready={hearing.can_interrupt()}/></div>
+    <Slate hearing={hearing} record={record} rival_name={game.quarrel.rival}/>
   </main>
 }
 

@@ -4,6 +4,7 @@ import ../game
 import ../rules/clauses { split_words }
 import ../stage/theatre { Scene, Theatre }
 import ./captions { Swallowed }
+import ./slate { Demands }
 
 pub view Playbill() {
   <main class="playbill">
@@ -17,6 +18,8 @@ pub view Playbill() {
     <aside class="paper">
       <h2>{game.quarrel.title}</h2>
       <p>{story(game.quarrel)}</p>
+      <h3>"Make {game.quarrel.rival} say it"</h3>
+      <Demands demands={game.quarrel.dispute().demands} held={[]}/>
       <p class="lesson">{lesson(game.quarrel)}</p>
       <button class="primary big" on.click={game.begin()}>"Begin the hearing"</button>
     </aside>
