@@ -1,11 +1,18 @@
 import ./game
 import ./views/court { Court }
 import ./views/playbill { Playbill }
+import ./views/verdict { Verdict }
 
 view Page() {
   <div class="house dark" on.keydown={hear_key(event)}>
     <header><h1>"Let Me Finish" <span aria-hidden="true">"—"</span></h1></header>
-    if game.current is some(hearing) { <Court hearing={hearing}/> } else { <Playbill/> }
+    match game.current {
+      none => <Playbill/>
+      some(hearing) => match hearing.outcome {
+        none => <Court hearing={hearing}/>
+        some(outcome) => <Verdict hearing={hearing} outcome={outcome}/>
+      }
+    }
   </div>
 }
 

@@ -25,3 +25,38 @@ pub fn wait_until(is_done: fn() -> Bool) {
 pub fn wait_for(tab: BrowserTab, cues: [Str]) {
   wait_until(() => is_rival_speaking(tab) and cues.any(cue => caption(tab).ends_with(cue)))
 }
+
+pub fn is_over(tab: BrowserTab) -> Bool { tab.count(css(".verdict")) == 1 }
+
+// Plays to the verdict, pressing at each cue. Returns the rival's lines as the cloth showed them.
+pub fn play(tab: BrowserTab, cues: [Str]) -> List<Text> {
+  var seen = List<Text>()
+  loop {
+    wait_until(() => is_rival_speaking(tab) or is_over(tab))
+    if is_over(tab) { return seen }
+    seen.push(hear_out(tab, cues))
+  }
+}
+
+fn hear_out(tab: BrowserTab, cues: [Str]) -> Text {
+  var shown = ""
+  while is_rival_speaking(tab) {
+    shown = caption(tab)
+    if cues.any(cue => shown.ends_with(cue)) {
+      tab.press("space")
+      return "{shown}—"
+    }
+
+    wait(200ms)
+  }
+
+  "{shown}!"
+}
+
+pub const goat_cues: List<Str> = [
+  "my goat",
+  "I opened your gate",
+  "was me",
+  "are magnificent",
+  "admired your cabbages",
+]

@@ -27,6 +27,9 @@
 
 .swallowed s:nth-child(even) { --tilt: -4deg }
 
+.decree { margin: 0; outline: none; font-size: max(1.7rem, 5cqw); text-align: center }
+.pronouncement { margin: 0.3em 0 0; font-size: max(1.1rem, 2.6cqw); font-style: italic; text-align: center }
+
 /* The ruling hangs over the judge's head. */
 .bench {
   position: absolute;

@@ -62,3 +62,34 @@
 .oil i { width: 10px; height: 10px; border-top-left-radius: 0; rotate: 45deg }
 .oil .lit { background: #c67a12 }
 .temper .lit { background: var(--red) }
+
+.paper button:not(.primary) { border: 1px solid #a98a63; background: none; color: var(--ink) }
+.paper button:not(.primary):hover { background: #6b4c351a }
+
+.verdict > .paper { align-self: start }
+.findings { display: grid; gap: 0.6rem }
+.findings b { color: var(--red) }
+.findings .upheld b { color: var(--jade) }
+
+.minutes header { display: flex; align-items: center; gap: 0.6rem }
+.minutes header h2 { margin-right: auto }
+
+.minutes li {
+  display: grid;
+  grid-template-columns: 8.5rem 1fr 12rem;
+  align-items: baseline;
+  gap: 0.1rem 0.8rem;
+  margin: 0;
+  padding: 0.35rem 0;
+}
+
+.minutes .speaker { color: var(--faded-ink); font-size: 0.85rem }
+.minutes .ruling { font-size: 0.82rem; line-height: 1.2 }
+.minutes .ruling b { display: block; font-size: 0.7rem }
+.by-rival { border-top: 1px solid #6b4c3530 }
+.by-rival .line { font-weight: 700 }
+.by-player .line { font-style: italic }
+
+@media (width < 66rem) {
+  .minutes li { grid-template-columns: 1fr }
+}

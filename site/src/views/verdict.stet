@@ -1,0 +1,65 @@
+// The last screen: the verdict, its reasons and the transcript.
+import ../game
+import ../rules/findings { Finding, findings_of }
+import ../rules/hearing { Hearing }
+import ../rules/judge { Outcome }
+import ../rules/transcript { Line }
+import ../stage/theatre { Scene, Theatre }
+import ./minutes { Minutes }
+
+table pronouncement(outcome: Outcome) -> Str {
+  :won        => "I can't know what was meant. I know only what was said."
+  :disgraced  => "Twice you were accused, Widow Wimble, and twice you let it stand."
+  :out_of_oil => "The lamp is out, and I haven't heard enough."
+}
+
+pub view Verdict(hearing: Hearing, outcome: Outcome) {
+  record = hearing.dispute.record(hearing.transcript)
+  is_won = outcome is :won
+  scene = Scene {
+    player: if is_won { :proud } else { :slumped },
+    rival: if is_won { :slumped } else { :proud },
+    is_prize_won: record.holds(hearing.dispute.prize()),
+  }
+
+  <main class="verdict">
+    <Theatre scene={scene}>
+      // The focus goes here and not to a button, so that a late press can't dismiss the verdict.
+      <h2 class="decree" tabindex="-1" autofocus on.keydown.space.prevent={}>
+        if is_won {
+          "The judge finds for you!"
+        } else {
+          "The judge finds for {game.quarrel.rival}."
+        }
+      </h2>
+      <p class="pronouncement">"“{pronouncement(outcome)}”"</p>
+    </Theatre>
+    <aside class="paper">
+      <h2>"The verdict"</h2>
+      <button class="primary big" on.click={game.begin()}>"Argue it again"</button>
+      <h3>"The judge's reasons"</h3>
+      <ul class="findings">
+        for at, finding in findings_of(record, hearing.dispute.demands) key at {
+          <Reason finding={finding} lines={hearing.transcript}/>
+        }
+      </ul>
+    </aside>
+    <Minutes lines={hearing.transcript} record={record}/>
+  </main>
+}
+
+view Reason(finding: Finding, lines: [Line]) {
+  <li class.upheld={finding is :binding(_, _)}>
+    <b>
+      match finding {
+        :binding(point, _) => "{game.quarrel.rival} {point.gist}."
+        :withdrawn(point, _) => "The {point.kind.name} about {point.subject} was taken back."
+        :unheard(point) => "I heard no {point.kind.name} about {point.subject}."
+        :accused(_) => "You stand accused."
+      }
+    </b>
+    if finding is :binding(_, at) | :withdrawn(_, at) | :accused(at) {
+      <p class="hint">"Line {at + 1}: " <q>{lines[at].text()}</q></p>
+    }
+  </li>
+}

@@ -1,0 +1,48 @@
+import test_tabs { css }
+import ../playing { begin_hearing, goat_cues, is_over, play }
+
+with test_tabs
+
+test "the transcript has the words that the cloth showed, and the verdict quotes it" {
+  tab = begin_hearing()
+  seen = play(tab, goat_cues)
+  expect seen.size == 6
+  expect tab.texts(css(".by-rival .line")) == seen
+  expect tab.texts(css(".decree")) == ["The judge finds for you!"]
+  expect tab.texts(css(".findings b")) == [
+    "Farmer Burdock will give you the goat.",
+    "Farmer Burdock opened your gate.",
+    "Farmer Burdock admires your cabbages.",
+  ]
+  expect tab.texts(css(".findings p")).sorted()
+    == ["Line 12: {seen[5]}", "Line 2: {seen[0]}", "Line 6: {seen[2]}"]
+}
+
+test "a verdict against the player says what was never heard" {
+  tab = begin_hearing()
+  expect play(tab, ["my goat", "opened your", "cabbages are", "admired your"]).size == 10
+  expect tab.texts(css(".decree")) == ["The judge finds for Farmer Burdock."]
+  expect tab.texts(css(".findings b")) == [
+    "Farmer Burdock will give you the goat.",
+    "I heard no admission about the gate.",
+    "I heard no compliment about the cabbages.",
+  ]
+}
+
+test "the transcript can be copied" {
+  tab = begin_hearing()
+  seen = play(tab, goat_cues)
+  tab.click("Copy")
+  copied = tab.copied() else panic("nothing was copied")
+  expect copied.lines().size == 13 and copied.starts_with("Widow Wimble: ")
+  expect copied.lines()[1] == "Farmer Burdock: {seen[0]}"
+}
+
+test "a late press leaves the verdict up, and arguing again starts afresh" {
+  tab = begin_hearing()
+  _ = play(tab, goat_cues)
+  tab.press("space")
+  expect is_over(tab)
+  tab.click("Argue it again")
+  expect tab.count(css(".demands .held")) == 0 and tab.count(css(".oil .lit")) == 10
+}
