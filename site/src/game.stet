@@ -19,6 +19,11 @@ task perform {
   advance()
 }
 
+pub fn show_playbill(chosen: Quarrel) {
+  @quarrel = chosen
+  @current = none
+}
+
 pub fn begin() {
   dispute = @quarrel.dispute()
   complaint = dispute.complaints[Random.below(dispute.complaints.size)]

@@ -1,8 +1,11 @@
 // Helpers for page tests, which play as a person does: by reading the screen and pressing.
 import test_tabs { BrowserTab, css, open_tab, wait }
 
-pub fn begin_hearing() -> BrowserTab {
+pub fn begin_hearing() -> BrowserTab { begin_quarrel("The Goat in the Cabbages") }
+
+pub fn begin_quarrel(title: Str) -> BrowserTab {
   tab = open_tab("/")
+  tab.click(css("[role=tab] b", text: title))
   tab.click("Begin the hearing")
   tab
 }

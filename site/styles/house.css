@@ -50,7 +50,7 @@ main {
 
 main > * { grid-area: below }
 main > .theatre { grid-area: stage }
-main > aside { grid-area: side }
+main > aside, main > .briefing { grid-area: side }
 
 .court .theatre, .big {
   cursor: pointer;
@@ -69,7 +69,43 @@ button.primary:hover { background: #b93322 }
 #interrupt { flex: 0 1 22rem; font-size: 1.6rem; font-style: italic }
 #interrupt.waiting { background: #4a2a20; box-shadow: none; color: #c9ae8e; translate: 0 3px }
 
+.buttons { display: flex; flex-wrap: wrap; gap: 0.5rem }
+.buttons > * { flex: auto }
+
+.programme {
+  display: grid;
+  grid-template-columns: repeat(4, 1fr);
+  align-self: start;
+  gap: 0.6rem;
+  overflow: visible;
+  border: 0;
+  box-shadow: none;
+}
+
+.programme [role=tab] {
+  display: grid;
+  grid-template-columns: 32% 1fr;
+  align-items: center;
+  gap: 0 0.6rem;
+  height: auto;
+  padding: 0.55rem;
+  border: 1px solid #5b3823;
+  border-radius: 8px;
+  background: #26150f;
+  box-shadow: none;
+  color: var(--cream);
+  font-size: 0.9rem;
+  line-height: 1.15;
+  text-align: left;
+  white-space: normal;
+}
+
+.programme [role=tab]:hover { background: #3a1f14 }
+.programme [role=tab][aria-selected=true] { border-color: var(--gold); background: #4d2013 }
+.portrait { grid-row: span 2; width: 100%; height: auto; border-radius: 50%; background: #f8d994 }
+
 @media (width < 52rem) {
+  .programme { grid-template-columns: 1fr 1fr }
   main { grid-template: "stage" "side" "below" / minmax(0, 1fr) }
   main.court { grid-template-areas: "stage" "below" "side" }
 }

@@ -85,7 +85,7 @@
 
 .minutes .speaker { color: var(--faded-ink); font-size: 0.85rem }
 .minutes .ruling { font-size: 0.82rem; line-height: 1.2 }
-.minutes .ruling b { display: block; font-size: 0.7rem }
+.minutes .ruling b { font-size: 0.7rem }
 .by-rival { border-top: 1px solid #6b4c3530 }
 .by-rival .line { font-weight: 700 }
 .by-player .line { font-style: italic }

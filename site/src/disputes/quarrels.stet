@@ -1,21 +1,29 @@
 // The evening's programme: each dispute, and how the playbill introduces it.
 import ../rules/disputes { Dispute }
 import ./goat
+import ./teapot
 
-pub table Quarrel | title: Str                 | rival: Str       | prize: Str {
-  goat            | "The Goat in the Cabbages" | "Farmer Burdock" | "goat"
+// Each is named for its prize.
+pub table Quarrel | title: Str                 | rival: Str {
+  goat            | "The Goat in the Cabbages" | "Farmer Burdock"
+  teapot          | "The Borrowed Teapot"      | "Madam Vetch"
 }
+
+pub fn Quarrel.next(self) -> Quarrel? { Quarrel.all.get(Int(self) + 1) }
 
 pub fn Quarrel.dispute(self) -> Dispute {
   match self {
     :goat => goat.dispute
+    :teapot => teapot.dispute
   }
 }
 
 pub table story(quarrel: Quarrel) -> Str {
-  :goat => "You are Widow Wimble, the heron. A goat ate your cabbages, and its owner won't admit a thing. Not on purpose."
+  :goat   => "You are Widow Wimble, the heron. A goat ate your cabbages, and its owner won't admit a thing. Not on purpose."
+  :teapot => "Madam Vetch borrowed your teapot for one afternoon, eleven years ago. She has come with some stories about you."
 }
 
 pub table lesson(quarrel: Quarrel) -> Str {
-  :goat => "Cut him off just after he says what you need, before the next word spoils it. Half a clause counts for nothing."
+  :goat   => "Cut him off just after he says what you need, before the next word spoils it. Half a clause counts for nothing."
+  :teapot => "Stop each accusation before its last word. If she finishes two, you lose."
 }

@@ -14,7 +14,7 @@ pub view Court(hearing: Hearing) {
   record = hearing.dispute.record(hearing.transcript)
 
   <main class="court">
-    <Theatre scene={scene_of(hearing, record)} on.pointerdown={press(event)}>
+    <Theatre quarrel={game.quarrel} scene={scene_of(hearing, record)} on.pointerdown={press(event)}>
       <RivalCaption hearing={hearing} record={record}/>
       <PlayerCaption hearing={hearing}/>
     </Theatre>

@@ -1,5 +1,7 @@
 // The first screen, which introduces a quarrel.
-import ../disputes/quarrels { lesson, story }
+import widgets/tabs
+import ../disputes/quarrels { Quarrel, lesson, story }
+import ../stage/cast { Rival }
 import ../game
 import ../rules/clauses { split_words }
 import ../stage/theatre { Scene, Theatre }
@@ -8,20 +10,39 @@ import ./slate { Demands }
 
 pub view Playbill() {
   <main class="playbill">
-    <Theatre scene={Scene { player: :proud, rival: :aghast }}>
+    <Theatre quarrel={game.quarrel} scene={Scene { player: :proud, rival: :aghast }}>
       <p class="speech">
         "I will give you my goat—"
         <Swallowed words={split_words("when the river runs dry")}/>
       </p>
       <p class="retort">"I accept, with thanks."</p>
     </Theatre>
-    <aside class="paper">
+    <Programme/>
+    <tabs.Panel id="programme" class="paper briefing">
       <h2>{game.quarrel.title}</h2>
       <p>{story(game.quarrel)}</p>
       <h3>"Make {game.quarrel.rival} say it"</h3>
       <Demands demands={game.quarrel.dispute().demands} held={[]}/>
       <p class="lesson">{lesson(game.quarrel)}</p>
       <button class="primary big" on.click={game.begin()}>"Begin the hearing"</button>
-    </aside>
+    </tabs.Panel>
   </main>
+}
+
+view Programme() {
+  <tabs.Tabs
+    id="programme"
+    class="programme"
+    aria-label="Disputes"
+    items={Quarrel.all}
+    selected={game.quarrel}
+    on.select={game.show_playbill(value)}
+  >
+    view label(quarrel) {
+      <svg class="portrait" viewBox="-120 -350 190 190" aria-hidden="true">
+        <g class="shadows" transform="scale(-1 1)"><Rival quarrel={quarrel}/></g>
+      </svg>
+      <b>{quarrel.title}</b>
+    }
+  </tabs.Tabs>
 }

@@ -23,7 +23,7 @@ pub view Verdict(hearing: Hearing, outcome: Outcome) {
   }
 
   <main class="verdict">
-    <Theatre scene={scene}>
+    <Theatre quarrel={game.quarrel} scene={scene}>
       // The focus goes here and not to a button, so that a late press can't dismiss the verdict.
       <h2 class="decree" tabindex="-1" autofocus on.keydown.space.prevent={}>
         if is_won {
@@ -36,7 +36,7 @@ pub view Verdict(hearing: Hearing, outcome: Outcome) {
     </Theatre>
     <aside class="paper">
       <h2>"The verdict"</h2>
-      <button class="primary big" on.click={game.begin()}>"Argue it again"</button>
+      <WaysOn is_won={is_won}/>
       <h3>"The judge's reasons"</h3>
       <ul class="findings">
         for at, finding in findings_of(record, hearing.dispute.demands) key at {
@@ -46,6 +46,18 @@ pub view Verdict(hearing: Hearing, outcome: Outcome) {
     </aside>
     <Minutes lines={hearing.transcript} record={record}/>
   </main>
+}
+
+view WaysOn(is_won: Bool) {
+  next = if is_won { game.quarrel.next() } else { none }
+
+  if next is some(quarrel) {
+    <button class="primary big" on.click={game.show_playbill(quarrel)}>"Next dispute"</button>
+  }
+  <div class="buttons">
+    <button class.primary={next is none} on.click={game.begin()}>"Argue it again"</button>
+    <button on.click={game.show_playbill(game.quarrel)}>"All disputes"</button>
+  </div>
 }
 
 view Reason(finding: Finding, lines: [Line]) {
