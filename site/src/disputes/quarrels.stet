@@ -1,12 +1,14 @@
 // The evening's programme: each dispute, and how the playbill introduces it.
 import ../rules/disputes { Dispute }
 import ./goat
+import ./bell
 import ./teapot
 
 // Each is named for its prize.
 pub table Quarrel | title: Str                 | rival: Str {
   goat            | "The Goat in the Cabbages" | "Farmer Burdock"
   teapot          | "The Borrowed Teapot"      | "Madam Vetch"
+  bell            | "The Midnight Bell"        | "Mayor Cockalorum"
 }
 
 pub fn Quarrel.next(self) -> Quarrel? { Quarrel.all.get(Int(self) + 1) }
@@ -15,15 +17,18 @@ pub fn Quarrel.dispute(self) -> Dispute {
   match self {
     :goat => goat.dispute
     :teapot => teapot.dispute
+    :bell => bell.dispute
   }
 }
 
 pub table story(quarrel: Quarrel) -> Str {
   :goat   => "You are Widow Wimble, the heron. A goat ate your cabbages, and its owner won't admit a thing. Not on purpose."
   :teapot => "Madam Vetch borrowed your teapot for one afternoon, eleven years ago. She has come with some stories about you."
+  :bell   => "The mayor rings his bell under your window every night. Being a politician, he knows how to unsay things."
 }
 
 pub table lesson(quarrel: Quarrel) -> Str {
   :goat   => "Cut him off just after he says what you need, before the next word spoils it. Half a clause counts for nothing."
   :teapot => "Stop each accusation before its last word. If she finishes two, you lose."
+  :bell   => "He will try to take back what he has said. Never let him finish doing it."
 }

@@ -1,12 +1,14 @@
 // Which puppet and which prize each quarrel brings on.
 import ../disputes/quarrels { Quarrel }
 import ./boar { Boar, Goat }
+import ./rooster { Rooster, Bell }
 import ./fox { Fox, Teapot }
 
 pub view Rival(quarrel: Quarrel) {
   match quarrel {
     :goat => <Boar/>
     :teapot => <Fox/>
+    :bell => <Rooster/>
   }
 }
 
@@ -14,5 +16,6 @@ pub view Prize(quarrel: Quarrel) {
   match quarrel {
     :goat => <Goat/>
     :teapot => <Teapot/>
+    :bell => <Bell/>
   }
 }

@@ -1,6 +1,6 @@
 // Each quarrel on the playbill is played through in the page, with the trick that it teaches.
 import test_tabs { css }
-import ../playing { begin_quarrel, play }
+import ../playing { begin_quarrel, play, wait_for }
 
 with test_tabs
 
@@ -22,4 +22,27 @@ test "two finished accusations lose the dispute" {
   expect tab.texts(css(".decree")) == ["The judge finds for Madam Vetch."]
   expect tab.texts(css(".findings b"))[3..] == ["You stand accused.", "You stand accused."]
   expect tab.texts(css(".findings q"))[2..] == [seen[1], seen[5]]
+}
+
+// These win each demand, and stop each accusation and the story about the egg.
+const bell_cues: List<Str> = [
+  "my bell", "have the bell", "woke you", "envied your voice", "had your voice",
+  "portrait was", "puddle", "cement were", "once laid",
+]
+
+test "a retraction that's cut short takes nothing back" {
+  tab = begin_quarrel("The Midnight Bell")
+  expect play(tab, bell_cues + ["hereby", "was a", "were a"]).size == 9
+  expect tab.texts(css(".decree")) == ["The judge finds for you!"]
+}
+
+test "a finished retraction sends the prize back, and the verdict says so" {
+  tab = begin_quarrel("The Midnight Bell")
+  wait_for(tab, bell_cues)
+  tab.press("space")
+  expect tab.count(css(".prize.won")) == 1
+  _ = play(tab, [])
+  expect tab.count(css(".prize.won")) == 0
+  expect tab.texts(css(".findings b"))[0] == "The promise about the bell was taken back."
+  expect tab.texts(css(".findings p"))[0].starts_with("Line 4: ")
 }

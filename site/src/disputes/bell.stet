@@ -1,0 +1,58 @@
+// In the third dispute, the rival tries to take back what he has conceded.
+import ../rules/clauses { Point }
+import ../rules/disputes { Dispute }
+import ../rules/recipes { say }
+import ./stock { gladly, never_ever, supposedly }
+
+const bell = Point { kind: :promise, gist: "will give up the bell", subject: "the bell" }
+const ringing = Point { kind: :admission, gist: "woke you on purpose", subject: "waking you" }
+const voice = Point { kind: :compliment, gist: "envies your voice", subject: "your voice" }
+
+const resign = Point { kind: :promise, gist: "will resign", subject: "resigning" }
+const statue = Point { kind: :promise, gist: "will put up a statue of you", subject: "the statue" }
+const egg = Point { kind: :admission, gist: "once laid an egg", subject: "the egg" }
+const worms = Point { kind: :admission, gist: "is afraid of worms", subject: "the worms" }
+
+pub const dispute = Dispute {
+  complaints: [
+    "He rings that bell under my window every midnight",
+    "Judge, I have not slept since spring",
+    "I voted for the duck, and the ringing began",
+  ],
+  demands: [bell, ringing, voice],
+  arguments: [
+    say("I shall surrender my bell", :concedes(bell))
+      .twist(:refuses, ["over my roasted body", "when hens grow teeth"]),
+    say("By official decree you may have the bell", :concedes(bell))
+      .flourish(gladly)
+      .twist(:refuses, never_ever),
+    say("I deliberately woke you", :concedes(ringing)).twist(:denies, supposedly),
+    say("Out of pure spite I woke you", :concedes(ringing))
+      .flourish(["at midnight", "every night"])
+      .twist(:denies, [", claims the opposition", ", say my enemies"]),
+    say("I have always envied your voice", :concedes(voice))
+      .twist(:insults, ["for its rustiness", "whenever it is silent"]),
+    say("I wish I had your voice", :concedes(voice))
+      .twist(:insults, ["in a locked box", "under arrest"]),
+  ],
+  digressions: [
+    say("I shall resign", :concedes(resign)).twist(:insults, ["myself to your stupidity"]),
+    say("I shall build you a statue", :concedes(statue)).twist(:refuses, never_ever),
+    say("I once laid an egg", :concedes(egg)).twist(:accuses, ["timer down, and you pocketed it"]),
+    say("I secretly dread worms", :concedes(worms))
+      .twist(:insults, ["mistaking your neck for their mother"]),
+  ],
+  blusters: [
+    say("You are a public nuisance", :insults).flourish(["on stilts", "in a shawl"]),
+    say("My weathervane has more sense than you", :insults),
+  ],
+  accusations: [
+    say("The one who drew whiskers on my portrait was you", :accuses),
+    say("For three years running you have dodged the puddle tax", :accuses),
+    say("The footprints in my wet cement were yours", :accuses),
+  ],
+  plan: [
+    :argue, :retract, :digress, :argue, :accuse, :bluster, :digress, :retract,
+    :argue, :argue, :argue, :accuse, :argue,
+  ],
+}
