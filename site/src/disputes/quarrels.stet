@@ -1,6 +1,7 @@
 // The evening's programme: each dispute, and how the playbill introduces it.
 import ../rules/disputes { Dispute }
 import ./goat
+import ./moon
 import ./bell
 import ./teapot
 
@@ -9,6 +10,7 @@ pub table Quarrel | title: Str                 | rival: Str {
   goat            | "The Goat in the Cabbages" | "Farmer Burdock"
   teapot          | "The Borrowed Teapot"      | "Madam Vetch"
   bell            | "The Midnight Bell"        | "Mayor Cockalorum"
+  moon            | "The Missing Moon"         | "Old Sallow"
 }
 
 pub fn Quarrel.next(self) -> Quarrel? { Quarrel.all.get(Int(self) + 1) }
@@ -18,6 +20,7 @@ pub fn Quarrel.dispute(self) -> Dispute {
     :goat => goat.dispute
     :teapot => teapot.dispute
     :bell => bell.dispute
+    :moon => moon.dispute
   }
 }
 
@@ -25,10 +28,12 @@ pub table story(quarrel: Quarrel) -> Str {
   :goat   => "You are Widow Wimble, the heron. A goat ate your cabbages, and its owner won't admit a thing. Not on purpose."
   :teapot => "Madam Vetch borrowed your teapot for one afternoon, eleven years ago. She has come with some stories about you."
   :bell   => "The mayor rings his bell under your window every night. Being a politician, he knows how to unsay things."
+  :moon   => "The moon has gone from your pond, and the ferryman has a bucket that glows. He denies it all, at careless length."
 }
 
 pub table lesson(quarrel: Quarrel) -> Str {
   :goat   => "Cut him off just after he says what you need, before the next word spoils it. Half a clause counts for nothing."
   :teapot => "Stop each accusation before its last word. If she finishes two, you lose."
   :bell   => "He will try to take back what he has said. Never let him finish doing it."
+  :moon   => "Sometimes you should let him finish. A denial that runs on can turn into a confession."
 }

@@ -2,6 +2,7 @@
 import ../disputes/quarrels { Quarrel }
 import ./boar { Boar, Goat }
 import ./rooster { Rooster, Bell }
+import ./crocodile { Crocodile, Moon }
 import ./fox { Fox, Teapot }
 
 pub view Rival(quarrel: Quarrel) {
@@ -9,6 +10,7 @@ pub view Rival(quarrel: Quarrel) {
     :goat => <Boar/>
     :teapot => <Fox/>
     :bell => <Rooster/>
+    :moon => <Crocodile/>
   }
 }
 
@@ -17,5 +19,6 @@ pub view Prize(quarrel: Quarrel) {
     :goat => <Goat/>
     :teapot => <Teapot/>
     :bell => <Bell/>
+    :moon => <Moon/>
   }
 }

@@ -46,3 +46,16 @@ test "a finished retraction sends the prize back, and the verdict says so" {
   expect tab.texts(css(".findings b"))[0] == "The promise about the bell was taken back."
   expect tab.texts(css(".findings p"))[0].starts_with("Line 4: ")
 }
+
+test "a refusal can turn into a promise if the rival is left to go on" {
+  tab = begin_quarrel("The Missing Moon")
+  if each(true, false) {
+    wait_for(tab, ["return the moon", "you nothing"])
+    tab.press("space")
+    expect tab.texts(css(".bench b")) == ["Refusal"]
+  } else {
+    wait_for(tab, ["tonight", "supper", "but the moon", "except the moon"])
+    tab.press("space")
+    expect tab.texts(css(".bench")) == ["Promise Old Sallow will return the moon."]
+  }
+}
