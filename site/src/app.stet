@@ -1,11 +1,18 @@
+import icons { Icon }
+import widgets/shortcuts
 import ./game
+import ./rules/pacing { Pace }
+import ./saved
+import ./views/controls { Recess }
 import ./views/court { Court }
 import ./views/playbill { Playbill }
 import ./views/verdict { Verdict }
 
+var listener = shortcuts.Listener()
+
 view Page() {
-  <div class="house dark" on.keydown={hear_key(event)}>
-    <header><h1>"Let Me Finish" <span aria-hidden="true">"—"</span></h1></header>
+  <div id="house" class="house dark" on.keydown={hear_key(event)}>
+    <Masthead/>
     match game.current {
       none => <Playbill/>
       some(hearing) => match hearing.outcome {
@@ -13,11 +20,34 @@ view Page() {
         some(outcome) => <Verdict hearing={hearing} outcome={outcome}/>
       }
     }
+    if game.is_paused { <Recess/> }
   </div>
 }
 
+view Masthead() {
+  <header>
+    <h1>"Let Me Finish" <span aria-hidden="true">"—"</span></h1>
+    <p class="wide-only">"Interrupt at just the right word, and an insult becomes a promise."</p>
+    <select aria-label="Pace" value={saved.pace} on.change={change_pace(value)}>
+      for pace in Pace.all { <option value={pace.name}>{pace.label}</option> }
+    </select>
+    if game.is_in_session {
+      <button class="ghost icon" aria-label="Pause" on.click={game.pause()}>
+        <Icon name={icons.pause}/>
+      </button>
+    }
+  </header>
+}
+
+// If the list kept the focus, the space bar would open it and not interrupt.
+fn change_pace(pace: Pace) {
+  saved.set_pace(pace)
+  if game.is_in_session { Window.focus("interrupt") }
+}
+
 fn hear_key(event: KeyEvent) {
-  if not game.is_in_session or event.key != " " { return }
+  if not game.is_in_session { return }
+  control = @listener.press(event, controls.commands) else return
   event.prevent_default()
-  if not event.repeat { game.interrupt() }
+  if not event.repeat { controls.run(control) }
 }

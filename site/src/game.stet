@@ -2,32 +2,44 @@
 import ./disputes/quarrels { Quarrel }
 import ./rules/hearing { Hearing }
 import ./rules/pacing { time_to_next_word }
+import ./saved
 
 pub var quarrel = Quarrel.goat
 
 // This is none while the playbill is showing.
 pub var current: Hearing? = none
+pub var is_paused = false
 
 pub live is_in_session = @current is some(open) and open.outcome is none
 live position = @current.map(open => (open.transcript.size, open.spoken))
 
 task perform {
-  run while @is_in_session
-  restart on @position
+  run while @is_in_session and not @is_paused
+  restart on @position, saved.pace
 
-  await sleep(time_to_next_word(@current else return))
+  delay = time_to_next_word(@current else return, saved.pace) else return
+  await sleep(delay)
   advance()
+}
+
+task pause_when_hidden {
+  loop {
+    await Window.wait_for(["visibilitychange"])
+    if not Window.is_visible() { pause() }
+  }
 }
 
 pub fn show_playbill(chosen: Quarrel) {
   @quarrel = chosen
   @current = none
+  @is_paused = false
 }
 
 pub fn begin() {
   dispute = @quarrel.dispute()
   complaint = dispute.complaints[Random.below(dispute.complaints.size)]
   @current = Hearing(dispute, complaint)
+  Window.scroll_to("house")
 }
 
 fn advance() {
@@ -37,3 +49,11 @@ fn advance() {
 pub fn interrupt() {
   if edit @current is some(open) { open.interrupt() }
 }
+
+pub fn ask_for_word() {
+  if saved.pace is :untimed and @current is some(open) and open.can_interrupt() { advance() }
+}
+
+pub fn pause() { @is_paused = @is_in_session }
+
+pub fn resume() { @is_paused = false }

@@ -19,7 +19,7 @@ body {
 
 .house {
   /* The stage gets narrower in a short window, so that the button under it stays in sight. */
-  max-width: clamp(58rem, 250dvh - 40rem, 84rem);
+  max-width: clamp(58rem, 180dvh - 4rem, 84rem);
   margin: 0 auto;
   padding: 0.6rem clamp(0.5rem, 2vw, 1.5rem) 1rem;
   background: none;
@@ -34,10 +34,13 @@ body {
   margin-bottom: 0.5rem;
 }
 
+.house > header p { margin: 0.3rem 0 0 0.6rem; color: #d3b891; font-style: italic; line-height: 1.1 }
+.house > header select { width: auto; margin-left: auto; border-color: #7a5238; background-color: #26150f }
+
 h1 {
-  margin: 0 auto 0 0;
+  margin: 0;
   color: var(--gold);
-  font-size: clamp(1.4rem, 4vw, 2rem);
+  font-size: clamp(1.1rem, 5vw, 2rem);
   font-style: italic;
   white-space: nowrap;
 }
@@ -66,7 +69,9 @@ button.big { height: auto; padding: 0.6rem 1.2rem; font-size: 1.2rem; font-weigh
 button.primary { border: 0; background: var(--red); box-shadow: 0 3px 0 #5c140b; color: #fff4dc }
 button.primary:hover { background: #b93322 }
 
-#interrupt { flex: 0 1 22rem; font-size: 1.6rem; font-style: italic }
+.keys { width: 100%; margin: 0.3rem 0 0; color: #d3b891; font-size: 0.9rem; text-align: center }
+
+#interrupt { flex: 1; max-width: 22rem; font-size: 1.6rem; font-style: italic }
 #interrupt.waiting { background: #4a2a20; box-shadow: none; color: #c9ae8e; translate: 0 3px }
 
 .buttons { display: flex; flex-wrap: wrap; gap: 0.5rem }

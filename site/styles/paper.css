@@ -93,3 +93,5 @@
 @media (width < 66rem) {
   .minutes li { grid-template-columns: 1fr }
 }
+
+dialog.paper :is(dt, dd) { color: var(--ink) }

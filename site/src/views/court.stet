@@ -7,6 +7,7 @@ import ../rules/transcript { Line }
 import ../stage/puppet { Pose }
 import ../stage/theatre { Scene, Theatre }
 import ./captions { Swallowed, Words }
+import ./controls { Controls, press }
 import ./ruling { Ruling }
 import ./slate { Slate }
 
@@ -18,30 +19,9 @@ pub view Court(hearing: Hearing) {
       <RivalCaption hearing={hearing} record={record}/>
       <PlayerCaption hearing={hearing}/>
     </Theatre>
-    <div class="controls"><InterruptButton is_ready={hearing.can_interrupt()}/></div>
+    <Controls is_ready={hearing.can_interrupt()}/>
     <Slate hearing={hearing} record={record} rival_name={game.quarrel.rival}/>
   </main>
-}
-
-// A press counts as it goes down, since the next word may be out by the time it comes up.
-fn press(event: PointerEvent) {
-  if event.button == 0 { game.interrupt() }
-}
-
-view InterruptButton(is_ready: Bool) {
-  <button
-    id="interrupt"
-    class="primary big"
-    class.waiting={not is_ready}
-    autofocus
-    on.pointerdown={press(event)}
-    on.click={
-      // A click with no count comes from a key or a screen reader, so no pointer went down for it.
-      if event.click_count == 0 { game.interrupt() }
-    }
-  >
-    "Interrupt!"
-  </button>
 }
 
 // The rival's last line stays up, with its ruling, until the next one begins.

@@ -1,0 +1,66 @@
+// The buttons and keys that work during a hearing.
+import widgets/dialog
+import widgets/shortcuts { Command, KeyCaps }
+import ../game
+import ../saved
+
+pub type Control = interrupt | next_word | pause
+
+pub const commands: List<Command<Control>> = [
+  Command { id: :interrupt, label: "Interrupt", keys: "space" },
+  Command { id: :next_word, label: "Next word, if the pace is untimed", keys: "n" },
+  Command { id: :pause, label: "Pause", keys: "p" },
+]
+
+pub fn run(control: Control) {
+  match control {
+    :interrupt => game.interrupt()
+    :next_word => game.ask_for_word()
+    :pause => game.pause()
+  }
+}
+
+// A press counts as it goes down, since the next word may be out by the time it comes up.
+pub fn press(event: PointerEvent) {
+  if event.button == 0 { game.interrupt() }
+}
+
+pub view Controls(is_ready: Bool) {
+  <div class="controls">
+    <button
+      id="interrupt"
+      class="primary big"
+      class.waiting={not is_ready}
+      autofocus
+      on.pointerdown={press(event)}
+      on.keydown.enter={if event.repeat { event.prevent_default() }}
+      on.click={
+        // A click with no count comes from a key or a screen reader, so no pointer went down.
+        if event.click_count == 0 { game.interrupt() }
+      }
+    >
+      "Interrupt!"
+    </button>
+    if saved.pace is :untimed {
+      <button class="big" on.click={game.ask_for_word()}>"Next word"</button>
+    }
+    <p class="keys wide-only">
+      <KeyCaps keys="space"/>
+      " or a press on the stage interrupts. "
+      <KeyCaps keys="p"/>
+      " pauses. "
+      if saved.pace is :untimed { <KeyCaps keys="n"/> " brings the next word." }
+    </p>
+  </div>
+}
+
+pub view Recess() {
+  <dialog.Dialog class="paper" aria-label="Recess" on.close={game.resume()}>
+    <h2>"The court is in recess"</h2>
+    <shortcuts.Sheet commands={commands}/>
+    <div class="buttons">
+      <button class="primary" autofocus on.click={game.resume()}>"Carry on"</button>
+      <button on.click={game.show_playbill(game.quarrel)}>"Drop the dispute"</button>
+    </div>
+  </dialog.Dialog>
+}

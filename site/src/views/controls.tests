@@ -1,0 +1,66 @@
+import test_tabs { css, wait }
+import ../playing { begin_hearing, caption, is_rival_speaking, wait_for, wait_until }
+
+with test_tabs
+
+test "a pause, or a hidden tab, holds the rival in mid-speech" {
+  tab = begin_hearing()
+  wait_for(tab, ["my goat"])
+  match each("button", "key", "hide") {
+    "button" => tab.click("Pause")
+    "key" => tab.press("p")
+    else => {
+      tab.hide()
+      wait(1m)
+      tab.show()
+    }
+  }
+
+  wait(1m)
+  tab.click("Carry on")
+  tab.press("space")
+  expect caption(tab).ends_with("my goat—")
+  wait_until(() => is_rival_speaking(tab))
+}
+
+test "a dropped dispute starts afresh, and isn't still paused" {
+  tab = begin_hearing()
+  wait_for(tab, ["my goat"])
+  tab.press("space")
+  tab.press("p")
+  tab.click("Drop the dispute")
+  tab.click("Begin the hearing")
+  wait_for(tab, ["my goat"])
+  expect tab.count(css(".demands .held")) == 0
+}
+
+test "at the untimed pace each word waits to be asked for, and the pace is remembered" {
+  tab = begin_hearing()
+  wait_for(tab, ["give you", "shall have"])
+  tab.type("Pace", "Untimed")
+  wait(1m)
+  tab.click("Next word")
+  tab.press("n")
+  tab.press("space")
+  expect caption(tab).ends_with("my goat—")
+  tab.reload()
+  expect tab.value("Pace") == "untimed"
+}
+
+test "the space bar still interrupts after a change of pace" {
+  tab = begin_hearing()
+  tab.type("Pace", "Gentle")
+  wait_for(tab, ["my goat"])
+  wait(750ms)
+  tab.press("space")
+  expect caption(tab).ends_with("my goat—")
+}
+
+test "Enter works the button" {
+  tab = begin_hearing()
+  wait_for(tab, ["my goat"])
+  tab.press("enter")
+  expect caption(tab).ends_with("my goat—")
+}
+
+test "random clicks break nothing" { begin_hearing().run_random_steps(60) }
