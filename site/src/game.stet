@@ -1,6 +1,7 @@
 // The page's state: which quarrel is on stage, and how far its hearing has got.
 import ./disputes/quarrels { Quarrel }
 import ./rules/hearing { Hearing }
+import ./rules/honors { stars_earned }
 import ./rules/pacing { time_to_next_word }
 import ./saved
 
@@ -44,6 +45,9 @@ pub fn begin() {
 
 fn advance() {
   if edit @current is some(open) { open.advance() }
+  if @current is some(closed) and closed.outcome is not none {
+    saved.award(@quarrel, stars_earned(closed.dispute, closed.transcript))
+  }
 }
 
 pub fn interrupt() {

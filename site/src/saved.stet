@@ -1,9 +1,10 @@
 // What the browser remembers between visits.
 import json { Json }
 import storage
+import ./disputes/quarrels { Quarrel }
 import ./rules/pacing { Pace }
 
-data Saved { pace: Pace = :lively }
+data Saved { pace: Pace = :lively, stars: Map<Text, Int> = Map() }
 Saved is Json
 
 live slot = storage.slot("let-me-finish", Saved {})
@@ -11,3 +12,9 @@ live slot = storage.slot("let-me-finish", Saved {})
 pub live pace = @slot.value.pace
 
 pub fn set_pace(chosen: Pace) { @slot.change(it => it.pace = chosen) }
+
+pub fn best_stars(quarrel: Quarrel) -> Int { @slot.value.stars.get(quarrel.name) else 0 }
+
+pub fn award(quarrel: Quarrel, stars: Int) {
+  if stars > best_stars(quarrel) { @slot.change(it => it.stars[quarrel.name] = stars) }
+}

@@ -95,3 +95,8 @@
 }
 
 dialog.paper :is(dt, dd) { color: var(--ink) }
+
+.honors li { display: flex; gap: 0.5rem; color: var(--faded-ink) }
+.honors .earned { color: var(--ink) }
+.stars { display: flex; gap: 2px; color: #98765a }
+.earned svg { color: #b8720f; fill: var(--gold) }

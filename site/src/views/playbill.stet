@@ -7,6 +7,8 @@ import ../rules/clauses { split_words }
 import ../stage/theatre { Scene, Theatre }
 import ./captions { Swallowed }
 import ./slate { Demands }
+import ./stars { Stars }
+import ../saved
 
 pub view Playbill() {
   <main class="playbill">
@@ -43,6 +45,7 @@ view Programme() {
         <g class="shadows" transform="scale(-1 1)"><Rival quarrel={quarrel}/></g>
       </svg>
       <b>{quarrel.title}</b>
+      <Stars count={saved.best_stars(quarrel)}/>
     }
   </tabs.Tabs>
 }

@@ -6,6 +6,7 @@ import ../rules/judge { Outcome }
 import ../rules/transcript { Line }
 import ../stage/theatre { Scene, Theatre }
 import ./minutes { Minutes }
+import ./stars { Honors }
 
 table pronouncement(outcome: Outcome) -> Str {
   :won        => "I can't know what was meant. I know only what was said."
@@ -36,6 +37,7 @@ pub view Verdict(hearing: Hearing, outcome: Outcome) {
     </Theatre>
     <aside class="paper">
       <h2>"The verdict"</h2>
+      <Honors hearing={hearing}/>
       <WaysOn is_won={is_won}/>
       <h3>"The judge's reasons"</h3>
       <ul class="findings">

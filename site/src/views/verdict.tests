@@ -46,3 +46,25 @@ test "a late press leaves the verdict up, and arguing again starts afresh" {
   tab.click("Argue it again")
   expect tab.count(css(".demands .held")) == 0 and tab.count(css(".oil .lit")) == 10
 }
+
+test "the playbill keeps the best stars, through a worse try and a reload" {
+  tab = begin_hearing()
+  _ = play(tab, goat_cues)
+  expect tab.texts(css(".honors .earned"))
+    == ["Win the dispute", "Win with no black mark, and three drops of oil left"]
+  tab.click("Argue it again")
+  _ = play(tab, goat_cues + ["a fool", "truly sorry", "lovely legs", "will dance"])
+  expect tab.count(css(".honors .earned")) == 3 and tab.count(css(".findings .upheld")) == 5
+  tab.click("Argue it again")
+  _ = play(tab, ["!"])
+  expect tab.count(css(".honors .earned")) == 0
+  tab.reload()
+  expect tab.count(css("[aria-selected=true] .earned")) == 3 and tab.count(css(".earned")) == 3
+}
+
+test "a win leads on to the next dispute" {
+  tab = begin_hearing()
+  _ = play(tab, goat_cues)
+  tab.click("Next dispute")
+  expect tab.texts(css(".briefing h2")) == ["The Borrowed Teapot"]
+}

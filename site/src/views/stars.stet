@@ -1,0 +1,27 @@
+// The stars that a hearing earned, and the best so far.
+import icons { Icon }
+import ../rules/hearing { Hearing }
+import ../rules/honors { Honor }
+
+pub view Honors(hearing: Hearing) {
+  <ul class="honors">
+    for honor in Honor.all {
+      is_earned = honor.is_earned(hearing.dispute, hearing.transcript)
+
+      <li class.earned={is_earned}>
+        <span role="img" aria-label={if is_earned { "Earned" } else { "Missed" }}>
+          <Icon name={icons.star}/>
+        </span>
+        {honor.label}
+      </li>
+    }
+  </ul>
+}
+
+pub view Stars(count: Int) {
+  <span class="stars" role="img" aria-label="{count} of {Honor.all.size} stars">
+    for star in 0..Honor.all.size {
+      <span class.earned={star < count}><Icon name={icons.star}/></span>
+    }
+  </span>
+}
