@@ -31,6 +31,14 @@ view Masthead() {
     <select aria-label="Pace" value={saved.pace} on.change={change_pace(value)}>
       for pace in Pace.all { <option value={pace.name}>{pace.label}</option> }
     </select>
+    <button
+      class="ghost icon"
+      aria-label="Mute"
+      aria-pressed={saved.is_muted}
+      on.click={saved.set_muted(not saved.is_muted)}
+    >
+      <Icon name={if saved.is_muted { icons.volume_x } else { icons.volume_2 }}/>
+    </button>
     if game.is_in_session {
       <button class="ghost icon" aria-label="Pause" on.click={game.pause()}>
         <Icon name={icons.pause}/>

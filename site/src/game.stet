@@ -4,6 +4,7 @@ import ./rules/hearing { Hearing }
 import ./rules/honors { stars_earned }
 import ./rules/pacing { time_to_next_word }
 import ./saved
+import ./sound
 
 pub var quarrel = Quarrel.goat
 
@@ -23,6 +24,12 @@ task perform {
   advance()
 }
 
+task play_along {
+  restart on @position
+
+  if @current is some(open) { sound.accompany(@quarrel, open) }
+}
+
 task pause_when_hidden {
   loop {
     await Window.wait_for(["visibilitychange"])
@@ -40,6 +47,7 @@ pub fn begin() {
   dispute = @quarrel.dispute()
   complaint = dispute.complaints[Random.below(dispute.complaints.size)]
   @current = Hearing(dispute, complaint)
+  sound.tune_up()
   Window.scroll_to("house")
 }
 

@@ -64,3 +64,11 @@ test "Enter works the button" {
 }
 
 test "random clicks break nothing" { begin_hearing().run_random_steps(60) }
+
+test "muting is remembered" {
+  tab = begin_hearing()
+  expect tab.attribute("Mute", "aria-pressed") == "false"
+  tab.click("Mute")
+  tab.reload()
+  expect tab.attribute("Mute", "aria-pressed") == "true"
+}

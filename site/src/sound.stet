@@ -1,0 +1,60 @@
+// The puppets' voices and the judge's gong, made from plain oscillators.
+import browser
+import ./disputes/quarrels { Quarrel }
+import ./rules/clauses { Meaning }
+import ./rules/hearing { Hearing }
+import ./saved
+
+const heron_pitch = 520.0
+const clapper_pitch = 1250.0
+
+// Voices keep to a pentatonic scale, so that any sentence makes a tune.
+const scale = [1.0, 1.125, 1.25, 1.5, 1.667]
+
+var audio: AudioContext? = none
+
+table rival_pitch(quarrel: Quarrel) -> F64 {
+  :goat   => 165.0
+  :teapot => 330.0
+  :bell   => 260.0
+  :moon   => 130.0
+}
+
+// A browser allows sound only after a click or a key press, so call this from a handler.
+pub fn tune_up() {
+  if @audio is none and window.supports("AudioContext") { @audio = AudioContext() }
+}
+
+// Plays whatever has just happened: a word, or the end of one of the rival's lines.
+pub fn accompany(quarrel: Quarrel, hearing: Hearing) {
+  lines = hearing.transcript
+  if hearing.heard().last() is some(word) {
+    pitch = if hearing.speaker == :rival { rival_pitch(quarrel) } else { heron_pitch }
+    play([pitch * scale[word.size % scale.size]], 0.18)
+  } else if lines.last() is some(line) and line.speaker == :rival {
+    if line.is_cut_off { play([clapper_pitch], 0.06) }
+    play(fanfare(hearing.dispute.record(lines).meanings[lines.size - 1]), 1.0)
+  }
+}
+
+table fanfare(meaning: Meaning?) -> List<F64> {
+  some(:concedes(_))                   => [523.0, 659.0, 784.0, 1047.0]
+  some(:accuses) or some(:retracts(_)) => [196.0, 185.0, 131.0]
+  _                                    => []
+}
+
+fn play(pitches: [F64], seconds: F64) {
+  if saved.is_muted { return }
+  context = @audio else return
+  for position, pitch in pitches {
+    start = context.current_time + F64(position) * 0.09
+    tone = OscillatorNode(context, frequency: pitch, type: :triangle)
+    volume = GainNode(context, gain: 0.0)
+    volume.gain.set_value_at_time(0.14, start)
+    volume.gain.exponential_ramp_to_value_at_time(0.001, start + seconds)
+    tone.connect(volume)
+    volume.connect(context.destination)
+    tone.start(start)
+    tone.stop(start + seconds)
+  }
+}
