@@ -3,6 +3,7 @@ import widgets/shortcuts
 import ./game
 import ./rules/pacing { Pace }
 import ./saved
+import ./sound
 import ./views/controls { Recess }
 import ./views/court { Court }
 import ./views/playbill { Playbill }
@@ -35,7 +36,7 @@ view Masthead() {
       class="ghost icon"
       aria-label="Mute"
       aria-pressed={saved.is_muted}
-      on.click={saved.set_muted(not saved.is_muted)}
+      on.click={sound.toggle_mute()}
     >
       <Icon name={if saved.is_muted { icons.volume_x } else { icons.volume_2 }}/>
     </button>

@@ -5,6 +5,7 @@ pub fn begin_hearing() -> BrowserTab { begin_quarrel("The Goat in the Cabbages")
 
 pub fn begin_quarrel(title: Str) -> BrowserTab {
   tab = open_tab("/")
+  tab.click("Mute")  // Sound needs a real browser, where a whole hearing is slow to play.
   tab.click(css("[role=tab] b", text: title))
   tab.click("Begin the hearing")
   tab

@@ -22,7 +22,13 @@ table rival_pitch(quarrel: Quarrel) -> F64 {
 
 // A browser allows sound only after a click or a key press, so call this from a handler.
 pub fn tune_up() {
+  if saved.is_muted { return }
   if @audio is none and window.supports("AudioContext") { @audio = AudioContext() }
+}
+
+pub fn toggle_mute() {
+  saved.set_muted(not saved.is_muted)
+  tune_up()
 }
 
 // Plays whatever has just happened: a word, or the end of one of the rival's lines.

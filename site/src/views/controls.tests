@@ -1,4 +1,4 @@
-import test_tabs { css, wait }
+import test_tabs { css, open_tab, wait }
 import ../playing { begin_hearing, caption, is_rival_speaking, wait_for, wait_until }
 
 with test_tabs
@@ -65,8 +65,11 @@ test "Enter works the button" {
 
 test "random clicks break nothing" { begin_hearing().run_random_steps(60) }
 
-test "muting is remembered" {
-  tab = begin_hearing()
+test "a hearing plays with sound, and muting is remembered" {
+  tab = open_tab("/")
+  tab.click("Begin the hearing")
+  wait_for(tab, ["my goat"])
+  tab.press("space")
   expect tab.attribute("Mute", "aria-pressed") == "false"
   tab.click("Mute")
   tab.reload()

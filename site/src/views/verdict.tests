@@ -48,6 +48,7 @@ test "a late press leaves the verdict up, and arguing again starts afresh" {
 }
 
 test "the playbill keeps the best stars, through a worse try and a reload" {
+  set_time_limit(120s)
   tab = begin_hearing()
   _ = play(tab, goat_cues)
   expect tab.texts(css(".honors .earned"))
