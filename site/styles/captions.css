@@ -1,12 +1,15 @@
 /* The words on the cloth. They're set from the left, so that none moves when the next arrives. */
 .speech, .retort {
   margin: 0;
-  font-size: max(1.3rem, 3.7cqw);
+  font-size: max(1.3rem, 3.5cqw);
   line-height: 1.2;
 }
 
 .speech { font-weight: 700 }
 .word { animation: land 0.5s }
+
+/* A word joiner keeps the dash on the same line as its word. */
+.ending::before { content: "\2060" }
 
 .retort { color: var(--jade); font-style: italic }
 

@@ -19,7 +19,7 @@ body {
 
 .house {
   /* The stage gets narrower in a short window, so that the button under it stays in sight. */
-  max-width: clamp(58rem, 180dvh - 4rem, 84rem);
+  max-width: clamp(58rem, 165dvh - 1rem, 84rem);
   margin: 0 auto;
   padding: 0.6rem clamp(0.5rem, 2vw, 1.5rem) 1rem;
   background: none;

@@ -48,7 +48,7 @@
 .captions {
   position: relative;
   z-index: 1;
-  height: 16cqw;
+  height: 19cqw;
   padding: 4.2cqw 6cqw 0;
 }
 
@@ -60,6 +60,6 @@
 }
 
 @container (width < 560px) {
-  .captions { height: 11.5rem; padding: 1.8rem 1rem 0 }
+  .captions { height: 12.5rem; padding: 1.8rem 1rem 0 }
   .cloth > svg { aspect-ratio: 2.05 }
 }

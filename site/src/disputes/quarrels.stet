@@ -37,3 +37,11 @@ pub table lesson(quarrel: Quarrel) -> Str {
   :bell   => "He will try to take back what he has said. Never let him finish doing it."
   :moon   => "Sometimes you should let him finish. A denial that runs on can turn into a confession."
 }
+
+// A sample of the quarrel's trick: what was said, what was cut off, and the player's answer.
+pub table teaser(quarrel: Quarrel) -> (Str, Str, Str) {
+  :goat   => ("I will give you my goat", "when the river runs dry", "I accept, with thanks")
+  :teapot => ("The one who ate my jam was", "you", "We may never know")
+  :bell   => ("My promise is hereby", "withdrawn", "Hereby kept, I think")
+  :moon   => ("Nobody took the moon but me", "in your dreams", "Worth the wait")
+}

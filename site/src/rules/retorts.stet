@@ -26,6 +26,6 @@ fn answers_to(meaning: Meaning?) -> List<Str> {
     some(:refuses) => ["That may be a long wait", "It began so well"]
     some(:denies) => ["We shall see about that", "A likely story"]
     some(:insults) => ["Charming as ever", "I have heard worse from frogs"]
-    none => ["Pardon me, a fishbone", "Sorry, do go on", "Never mind, it has slipped my beak"]
+    none => ["Pardon me, a fishbone", "Sorry, do go on", "Oh, it has slipped my mind"]
   }
 }

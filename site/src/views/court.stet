@@ -32,7 +32,9 @@ view RivalCaption(hearing: Hearing, record: Record) {
   <p class="speech">
     <span class="said" aria-live="assertive">
       <Words words={words}/>
-      if last is some(at) { {hearing.transcript[at].ending()} }
+      if last is some(at) {
+        <span class="ending">{hearing.transcript[at].ending()}</span>
+      }
     </span>
     if last is not none { <Swallowed words={hearing.swallowed}/> }
   </p>

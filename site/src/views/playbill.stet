@@ -1,6 +1,6 @@
 // The first screen, which introduces a quarrel.
 import widgets/tabs
-import ../disputes/quarrels { Quarrel, lesson, story }
+import ../disputes/quarrels { Quarrel, lesson, story, teaser }
 import ../stage/cast { Rival }
 import ../game
 import ../rules/clauses { split_words }
@@ -11,13 +11,15 @@ import ./stars { Stars }
 import ../saved
 
 pub view Playbill() {
+  (said, unsaid, answer) = teaser(game.quarrel)
+
   <main class="playbill">
     <Theatre quarrel={game.quarrel} scene={Scene { player: :proud, rival: :aghast }}>
       <p class="speech">
-        "I will give you my goat—"
-        <Swallowed words={split_words("when the river runs dry")}/>
+        "{said}—"
+        <Swallowed words={split_words(unsaid)}/>
       </p>
-      <p class="retort">"I accept, with thanks."</p>
+      <p class="retort">"{answer}."</p>
     </Theatre>
     <Programme/>
     <tabs.Panel id="programme" class="paper briefing">
