@@ -69,6 +69,7 @@ button.big { height: auto; padding: 0.6rem 1.2rem; font-size: 1.2rem; font-weigh
 button.primary { border: 0; background: var(--red); box-shadow: 0 3px 0 #5c140b; color: #fff4dc }
 button.primary:hover { background: #b93322 }
 
+.controls button:not(.primary), .keys kbd kbd { border: 1px solid #7a5238; background: #26150f; color: var(--cream) }
 .keys { width: 100%; margin: 0.3rem 0 0; color: #d3b891; font-size: 0.9rem; text-align: center }
 
 #interrupt { flex: 1; max-width: 22rem; font-size: 1.6rem; font-style: italic }

@@ -32,7 +32,7 @@
 
 .paper h3 { padding-top: 0.6rem; border-top: 1px solid #6b4c3540; color: var(--red) }
 .paper .hint { color: var(--faded-ink); font-size: 0.9rem; font-style: italic }
-.paper > .big { margin-top: auto }
+.briefing > .big { position: sticky; bottom: 0.6rem; margin-top: auto }
 
 .demands { display: grid; gap: 0.45rem }
 .demands li { display: flex; align-items: center; gap: 0.6rem; margin: 0; line-height: 1.15 }
@@ -94,7 +94,7 @@
   .minutes li { grid-template-columns: 1fr }
 }
 
-dialog.paper :is(dt, dd) { color: var(--ink) }
+dialog.paper :is(dt, dd, kbd) { color: var(--ink) }
 
 .honors li { display: flex; gap: 0.5rem; color: var(--faded-ink) }
 .honors .earned { color: var(--ink) }

@@ -75,3 +75,12 @@ test "a hearing plays with sound, and muting is remembered" {
   tab.reload()
   expect tab.attribute("Mute", "aria-pressed") == "true"
 }
+
+test "a hearing and the playbill fit a phone" {
+  tab = begin_hearing()
+  tab.resize(340, 700)
+  tab.type("Pace", "Untimed")
+  expect not tab.overflows_horizontally(css("html"))
+  tab.reload()
+  expect not tab.overflows_horizontally(css("html"))
+}

@@ -1,5 +1,5 @@
 import test_tabs { BrowserTab, css, wait }
-import ../playing { begin_hearing, caption, is_rival_speaking, wait_for, wait_until }
+import ../playing { begin_hearing, begin_quarrel, caption, is_rival_speaking, wait_for, wait_until }
 
 with test_tabs
 
@@ -33,4 +33,13 @@ test "each speech burns oil, and only an interruption heats the rival" {
 
   wait_until(() => not is_rival_speaking(tab))
   expect oil_and_temper(tab) == (6, 1)
+}
+
+test "a finished accusation shows as a black mark" {
+  tab = begin_quarrel("The Borrowed Teapot")
+  wait_for(tab, ["was you", "was yours", "our pies", "my thimble"])
+  expect tab.attribute(css(".marks .pips"), "aria-label") == "0 of 2"
+  tab.press("space")
+  expect tab.texts(css(".bench")) == ["Accusation A black mark against you."]
+  expect tab.count(css(".marks .lit")) == 1
 }
