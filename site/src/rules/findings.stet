@@ -32,9 +32,10 @@ fn finding_on(point: Point, record: Record) -> Finding {
 pub spec fn is_supported(finding: Finding, record: Record) -> Bool {
   meanings = record.meanings
   match finding {
-    :binding(point, line) => 0 <= line < meanings.size and meanings[line] == some(:concedes(point))
-    :withdrawn(point, line) =>
-      0 <= line < meanings.size and meanings[line] == some(:retracts(point))
+    :binding(point, line) => record.evidence(point) == line
+    :withdrawn(point, line) => 0 <= line < meanings.size
+      and meanings[line] == some(:retracts(point))
+      and not record.holds(point)
     :unheard(point) => every meaning in meanings { meaning != some(:concedes(point)) }
     :accused(line) => 0 <= line < meanings.size and meanings[line] is some(:accuses)
   }

@@ -55,7 +55,7 @@ pub fn Hearing.advance(edit self) {
 
 pub fn Hearing.interrupt(edit self) {
   claim @all_words() == old @all_words()
-  claim if old @can_interrupt() {
+  claim if old @speaker == :rival and old @spoken > 0 {
     @transcript.size == old @transcript.size + 1
       and @transcript[..old @transcript.size] == old @transcript
       and @transcript.last() is some(line)
