@@ -1,8 +1,9 @@
 // These check the scripts themselves, which the proofs take on trust.
-import ../rules/clauses { Clause, Meaning }
+import ../rules/clauses { Clause, Meaning, join_words }
 import ../rules/grammar { understand }
 import ../rules/hearing { Hearing }
 import ../rules/recipes { Recipe }
+import ./rulings { AnswerKey }
 
 fn every_speech(recipe: Recipe) -> List<List<Clause>> {
   var speeches: List<List<Clause>> = [[]]
@@ -32,6 +33,23 @@ test "cut at any word, every speech means what its script says, or nothing in mi
   for preface in phrasebook.filter(clause => clause.role is :preface) {
     for speech in speeches { check_every_cut(phrasebook, [preface] + speech) }
   }
+}
+
+test "cut at any word, every speech gets the answer key's ruling, and the key has no others" {
+  quarrel = each(Quarrel.all)
+  (dispute, key) = (quarrel.dispute(), AnswerKey(quarrel))
+  phrasebook = dispute.phrasebook()
+  var sayable = Set<Text>()
+  for speech in dispute.recipes().flat_map(every_speech) {
+    words = speech.flat_map(clause => clause.words)
+    for count in 1..=words.size {
+      line = join_words(words[..count])
+      expect (line, understand(phrasebook, words[..count])) == (line, key.ruling_on(line))
+      sayable.add(line)
+    }
+  }
+
+  expect key.statements.keys().filter(statement => not sayable.has(statement)) == []
 }
 
 test "any presses lead to a verdict, on a transcript of just what was heard" (

@@ -1,0 +1,61 @@
+// An answer key for the tests, which owes nothing to the grammar or the scripts' clauses.
+//
+// rulings/ has every complete statement of each dispute as a whole sentence, under the ruling that
+// a reader would give it. Any other line counts for nothing. When a script changes, read its new
+// sentences aloud and file them by hand, since a key made from the script would check nothing.
+import ../rules/clauses { Kind, Meaning, Point }
+import ./quarrels { Quarrel }
+
+const goat_key: Str = embed "rulings/goat.txt"
+const teapot_key: Str = embed "rulings/teapot.txt"
+const bell_key: Str = embed "rulings/bell.txt"
+const moon_key: Str = embed "rulings/moon.txt"
+
+pub data AnswerKey { statements: Map<Text, Meaning> }
+
+pub fn AnswerKey.new(quarrel: Quarrel) -> AnswerKey {
+  source = match quarrel {
+    :goat => goat_key
+    :teapot => teapot_key
+    :bell => bell_key
+    :moon => moon_key
+  }
+
+  var statements = Map<Text, Meaning>()
+  for section in source.split_text("\n\n") {
+    lines = section.lines()
+    for line in lines[1..] {
+      if statements.has(line.trim()) { panic("a statement is in the key twice") }
+      statements[line.trim()] = read_heading(lines[0])
+    }
+  }
+
+  AnswerKey { statements }
+}
+
+fn read_heading(heading: Str) -> Meaning {
+  match heading.split_text(" | ").list() {
+    ["accusation"] => :accuses
+    ["refusal"] => :refuses
+    ["denial"] => :denies
+    ["insult"] => :insults
+    [ruling, gist, subject] => {
+      name = ruling.strip_prefix("retracted ") else ruling
+      point = Point { kind: Kind.from_name(name) else panic("unknown kind"), gist, subject }
+      if name == ruling { :concedes(point) } else { :retracts(point) }
+    }
+    else => panic("unknown heading")
+  }
+}
+
+// The line is one of the rival's, without the mark that ends it.
+pub fn AnswerKey.ruling_on(self, line: Str) -> Meaning? { @statements.get(split_reaction(line).1) }
+
+// A speech opens with an exclamation or a question, and the rest is its statement.
+pub fn split_reaction(line: Str) -> (Str, Str) {
+  end = line.bytes.find_last_where(byte => byte is '!' | '?') else return ("", line)
+  (line[..end + 1], line[end + 1..].trim())
+}
+
+expect split_reaction("Wait! Forget us! I love") == ("Wait! Forget us!", "I love")
+expect split_reaction("Now, where was I?") == ("Now, where was I?", "")
