@@ -11,6 +11,19 @@ pub type Finding =
 pub fn findings_of(record: Record, demands: [Point]) -> List<Finding> {
   claim every finding in result { is_supported(finding, record) }
 
+  // Nothing is left out: no demand, no concession that stands, and no accusation.
+  claim every i, demand in demands { i < result.size and point_of(result[i]) == demand }
+  claim every point: Point {
+    if record.evidence(point) is some(line) { result.has(:binding(point, line)) }
+  }
+
+  claim every line, meaning in record.meanings {
+    if meaning is some(:accuses) { result.has(:accused(line)) }
+  }
+
+  // Nor is anything said twice.
+  claim result.size == demands.size + record.keepsakes(demands).size + record.black_marks()
+
   var found = (demands + record.keepsakes(demands)).map(point => finding_on(point, record))
   for line, meaning in record.meanings {
     if meaning is some(:accuses) { found.push(:accused(line)) }
@@ -20,12 +33,19 @@ pub fn findings_of(record: Record, demands: [Point]) -> List<Finding> {
 }
 
 fn finding_on(point: Point, record: Record) -> Finding {
-  claim is_supported(result, record)
+  claim is_supported(result, record) and point_of(result) == point
 
   if record.evidence(point) is some(line) { return :binding(point, line) }
   match record.meanings.find_last_where(it => it == some(:retracts(point))) {
     some(line) => :withdrawn(point, line)
     none => :unheard(point)
+  }
+}
+
+pub spec fn point_of(finding: Finding) -> Point? {
+  match finding {
+    :binding(point, _) | :withdrawn(point, _) | :unheard(point) => point
+    :accused(_) => none
   }
 }
 

@@ -9,6 +9,15 @@ pub table Honor | label: Str {
 }
 
 pub fn Honor.is_earned(self, dispute: Dispute, lines: [Line]) -> Bool {
+  spec is_won = dispute.outcome(lines) is some(:won)
+  spec meanings = dispute.record(lines).meanings
+  claim result
+    == (is_won and match self {
+      :victory => true
+      :collector => dispute.record(lines).keepsakes(dispute.demands).size >= 2
+      :spotless => dispute.oil_left(lines) >= 3 and not meanings.has(some(:accuses))
+    })
+
   if dispute.outcome(lines) is not some(:won) { return false }
   record = dispute.record(lines)
   match self {
@@ -19,5 +28,8 @@ pub fn Honor.is_earned(self, dispute: Dispute, lines: [Line]) -> Bool {
 }
 
 pub fn stars_earned(dispute: Dispute, lines: [Line]) -> Int {
+  // Every winner gets a star, and nobody else does.
+  claim if dispute.outcome(lines) is some(:won) { 1 <= result <= 3 } else { result == 0 }
+
   Honor.all.count(honor => honor.is_earned(dispute, lines))
 }

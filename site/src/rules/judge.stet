@@ -49,8 +49,17 @@ pub fn Record.holds(self, point: Point) -> Bool { @evidence(point) is not none }
 
 // Each point that the rival is held to, once.
 pub fn Record.concessions(self) -> List<Point> {
+  claim every point: Point { result.has(point) == @holds(point) }
+  claim every later in 0..result.size {
+    every earlier in 0..later { result[earlier] != result[later] }
+  }
+
   var points = List<Point>()
   for at, meaning in @meanings {
+    invariant every point: Point {
+      points.has(point) == (@evidence(point) is some(line) and line < at)
+    }
+
     if meaning is some(:concedes(point)) and @evidence(point) == at { points.push(point) }
   }
 
@@ -59,6 +68,14 @@ pub fn Record.concessions(self) -> List<Point> {
 
 // A keepsake is a concession that the dispute didn't call for.
 pub fn Record.keepsakes(self, demands: [Point]) -> List<Point> {
+  claim every point: Point {
+    result.has(point) == (@holds(point) and not demands.has(point))
+  }
+
+  claim every later in 0..result.size {
+    every earlier in 0..later { result[earlier] != result[later] }
+  }
+
   @concessions().filter(point => not demands.has(point))
 }
 
@@ -73,7 +90,11 @@ pub type Outcome = won | disgraced | out_of_oil
 // Returns none while the dispute is still open.
 pub fn Record.outcome(self, demands: [Point], oil_left: Int) -> Outcome? {
   claim (result == some(:won)) == (@black_marks() < 2 and every point in demands { @holds(point) })
+  claim (result is some(:disgraced)) == (@black_marks() >= 2)
   claim if oil_left <= 0 { result is not none }
+
+  // The lamp never goes out on a player who still has oil.
+  claim if result is some(:out_of_oil) { oil_left <= 0 }
 
   if @black_marks() >= marks_to_lose { return :disgraced }
   if demands.all(point => @holds(point)) { return :won }
