@@ -21,11 +21,28 @@ fn Recipe.add_slot(take self, role: Role, choices: [Str]) -> Recipe {
 
 // Whether a well-timed interruption can make this speech concede the point.
 pub fn Recipe.risks(self, point: Point) -> Bool {
+  claim if result {
+    every speech: List<Clause> {
+      if @can_build(speech) {
+        any clause in speech {
+          clause.role == :main(:concedes(point)) or clause.role == :twist(:concedes(point))
+        }
+      }
+    }
+  }
+
   meaning = Meaning.concedes(point)
   @slots.any(slot => slot.all(it => it.role == :main(meaning) or it.role == :twist(meaning)))
 }
 
+// Whether the clauses are one from each slot, in order.
+pub spec fn Recipe.can_build(self, clauses: [Clause]) -> Bool {
+  clauses.size == @slots.size and every i, clause in clauses { @slots[i].has(clause) }
+}
+
 pub fn Recipe.build(self, edit rng: Rng) -> List<Clause> {
+  claim @can_build(result)
+
   @slots.map(slot => pick(slot, edit rng))
 }
 
@@ -35,6 +52,8 @@ pub fn pick<T: Copy>(choices: [T], edit rng: Rng) -> T {
 
 // These aren't statements until their very last word, so there's always time to stop one.
 pub fn retraction(point: Point) -> Recipe {
+  claim result.slots is [[clause]] and clause.role == :main(:retracts(point))
+
   text = match point.kind {
     :promise => "My foolish promise about {point.subject} is hereby withdrawn"
     :admission => "What I told the judge about {point.subject} was a lie"

@@ -1,7 +1,7 @@
 // What the rival says next. The rival has no memory but the transcript, and even the dice are
 // seeded from its words.
 import random { Rng }
-import ./clauses { Clause, Point, join_words }
+import ./clauses { Clause, Point, join_words, words_of }
 import ./disputes { Dispute, Move }
 import ./judge { Record }
 import ./prefaces
@@ -14,6 +14,15 @@ type Aim = argue(Point) | retract(Point) | digress | bluster | accuse
 
 // The dispute has to be open, so that there's oil in the lamp and a demand left to argue about.
 pub fn next_speech(dispute: Dispute, transcript: [Line]) -> List<Text> {
+  // The words are a fitting preface, and then one clause from each slot of a fitting recipe.
+  claim any preface: Clause {
+    is_fitting_preface(preface, dispute, transcript) and any recipe: Recipe {
+      is_fitting_recipe(recipe, dispute, transcript) and any body: List<Clause> {
+        recipe.can_build(body) and result == preface.words + words_of(body)
+      }
+    }
+  }
+
   var rng = dice(transcript)
   record = dispute.record(transcript)
   turn = rival_turns(transcript)
@@ -21,7 +30,42 @@ pub fn next_speech(dispute: Dispute, transcript: [Line]) -> List<Text> {
   aim = choose_aim(dispute.plan[turn], at_issue, record, edit rng)
   recipe = pick(freshest(recipes_for(dispute, aim), transcript), edit rng)
   preface = pick(reactions(transcript, record), edit rng)
-  preface.words + recipe.build(edit rng).flat_map(clause => clause.words)
+  body = recipe.build(edit rng)
+  prove is_fitting_preface(preface, dispute, transcript)
+  prove is_fitting_recipe(recipe, dispute, transcript)
+  prove recipe.can_build(body)
+  preface.words + body.flat_map(clause => clause.words)
+}
+
+// A speech opens by reacting to the rival's last line, and to no earlier one.
+spec fn is_fitting_preface(preface: Clause, dispute: Dispute, transcript: [Line]) -> Bool {
+  if rival_turns(transcript) == 0 { return prefaces.to_begin.has(preface) }
+  any last in 0..transcript.size {
+    transcript[last].speaker is :rival
+      and (every later in last + 1..transcript.size { transcript[later].speaker is :player })
+      and match (dispute.record(transcript).meanings[last], transcript[last].is_cut_off) {
+        (some(:concedes(point)), _) => prefaces.after_conceding(point).has(preface)
+        (_, true) => prefaces.after_a_cut.has(preface)
+        (_, false) => prefaces.after_finishing.has(preface)
+      }
+  }
+}
+
+// The rest makes the move that's planned for this turn. A rival with nothing to retract argues.
+spec fn is_fitting_recipe(recipe: Recipe, dispute: Dispute, transcript: [Line]) -> Bool {
+  record = dispute.record(transcript)
+  is_any_conceded = any point in dispute.demands { record.holds(point) }
+  move = dispute.plan.get(rival_turns(transcript)) else return false
+  match move {
+    :retract if is_any_conceded => any point in dispute.demands {
+      record.holds(point) and recipe == retraction(point)
+    }
+    :retract | :argue => dispute.arguments.has(recipe)
+      and any point in dispute.demands { not record.holds(point) and recipe.risks(point) }
+    :digress => dispute.digressions.has(recipe)
+    :bluster => dispute.blusters.has(recipe)
+    :accuse => dispute.accusations.has(recipe)
+  }
 }
 
 fn choose_aim(move: Move, demands: [Point], record: Record, edit rng: Rng) -> Aim {

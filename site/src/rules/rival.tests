@@ -28,6 +28,13 @@ test "the rival regrets a promise only if it was made" (remark: Text) {
   ])
 }
 
+test "the rival regrets the concession that was just made, and only once" (remark: Text) {
+  said = [cut("You shall have my goat"), cut("I am a fool"), cut("I opened your gate")]
+  regrets = ["Never mind the gate!", "Wait! Forget the gate!", "Enough about the gate!"]
+  expect opens_with(reply(goat.dispute, said, remark), regrets)
+  expect not reply(goat.dispute, said + [cut("You are")], remark).contains("the gate!")
+}
+
 test "the rival argues about the one demand that's left" (remark: Text) {
   said = [cut("You shall have my goat"), cut("Your cabbages are magnificent")]
   expect reply(goat.dispute, said, remark).contains("opened your gate")
@@ -38,6 +45,11 @@ test "the rival takes back a promise only if it was made" (remark: Text) {
   expect reply(dispute, [cut("You shall have my goat")], remark)
     .ends_with("the goat is hereby withdrawn")
   expect not reply(dispute, [cut("You shall have my")], remark).contains("withdrawn")
+}
+
+test "the rival takes back what was conceded, even if that isn't the prize" (remark: Text) {
+  dispute = Dispute { ..goat.dispute, plan: [:argue, :retract] }
+  expect reply(dispute, [cut("I opened your gate")], remark).ends_with("about the gate was a lie")
 }
 
 test "the rival doesn't make the same digression twice" (remark: Text) {
