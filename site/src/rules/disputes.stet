@@ -19,6 +19,13 @@ pub data Dispute {
   // The lamp has a drop of oil for each of these moves.
   plan: List<Move>,
 }
+  // A script that would leave the rival with nothing to say doesn't build.
+  where not demands.is_empty() and not plan.is_empty(),
+    demands.all(point => arguments.any(recipe => recipe.risks(point))),
+    not digressions.is_empty() and not blusters.is_empty(),
+    not accusations.is_empty() or not plan.has(:accuse),
+    // Nor does one with a retraction of its own, which might undo what was never said.
+    not (arguments + digressions + blusters + accusations).any(it => it.retracts_anything())
 
 // Every clause that the rival could say, which is all the language that the judge needs.
 pub fn Dispute.phrasebook(self) -> List<Clause> {

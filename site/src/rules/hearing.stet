@@ -20,7 +20,9 @@ pub type Hearing {
   pub readonly swallowed: List<Text> = [],
 }
   claim @spoken <= @speech.size
-  claim if @speaker == :rival { @speech == next_speech(@dispute, @transcript) }
+  claim if @speaker == :rival {
+    @dispute.outcome(@transcript) is none and @speech == next_speech(@dispute, @transcript)
+  }
   claim if @outcome is not none { @outcome == @dispute.outcome(@transcript) and @spoken == 0 }
 
 pub fn Hearing.new(take dispute: Dispute, complaint: Str) -> Hearing {

@@ -3,6 +3,7 @@ import random { Rng }
 import ./clauses { Clause, Meaning, Point, Role }
 
 pub data Recipe { slots: List<List<Clause>> }
+  where not slots.is_empty() and slots.all(slot => not slot.is_empty())
 
 pub fn say(text: Str, take meaning: Meaning) -> Recipe {
   Recipe { slots: [[Clause(text, :main(meaning))]] }
@@ -33,6 +34,10 @@ pub fn Recipe.risks(self, point: Point) -> Bool {
 
   meaning = Meaning.concedes(point)
   @slots.any(slot => slot.all(it => it.role == :main(meaning) or it.role == :twist(meaning)))
+}
+
+pub fn Recipe.retracts_anything(self) -> Bool {
+  @slots.any(slot => slot.any(it => it.role is :main(:retracts(_)) | :twist(:retracts(_))))
 }
 
 // Whether the clauses are one from each slot, in order.

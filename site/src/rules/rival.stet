@@ -14,6 +14,9 @@ type Aim = argue(Point) | retract(Point) | digress | bluster | accuse
 
 // The dispute has to be open, so that there's oil in the lamp and a demand left to argue about.
 pub fn next_speech(dispute: Dispute, transcript: [Line]) -> List<Text> {
+  proved require dispute.outcome(transcript) is none
+  claim never panics
+
   // The words are a fitting preface, and then one clause from each slot of a fitting recipe.
   claim any preface: Clause {
     is_fitting_preface(preface, dispute, transcript) and any recipe: Recipe {
@@ -35,6 +38,22 @@ pub fn next_speech(dispute: Dispute, transcript: [Line]) -> List<Text> {
   prove is_fitting_recipe(recipe, dispute, transcript)
   prove recipe.can_build(body)
   preface.words + body.flat_map(clause => clause.words)
+}
+
+// However the script and the transcript go, the rival never unsays what doesn't stand.
+pub proof fn only_what_stands_is_retracted(
+  dispute: Dispute,
+  transcript: [Line],
+  recipe: Recipe,
+  body: [Clause],
+) {
+  require is_fitting_recipe(recipe, dispute, transcript), recipe.can_build(body)
+
+  claim every clause in body {
+    if clause.role is :main(:retracts(point)) | :twist(:retracts(point)) {
+      dispute.record(transcript).holds(point)
+    }
+  }
 }
 
 // A speech opens by reacting to the rival's last line, and to no earlier one.
