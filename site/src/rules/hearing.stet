@@ -23,16 +23,40 @@ pub type Hearing {
   claim if @speaker == :rival {
     @dispute.outcome(@transcript) is none and @speech == next_speech(@dispute, @transcript)
   }
+
+  claim if @speaker == :player and @outcome is none and not @transcript.is_empty() {
+    @speech == retort(@dispute, @transcript)
+  }
+
   claim if @outcome is not none { @outcome == @dispute.outcome(@transcript) and @spoken == 0 }
 
+  // The player speaks first and last, the turns alternate, and only the rival is ever cut off.
+  claim every i, line in @transcript {
+    if i % 2 == 0 {
+      line.speaker == :player and not line.is_cut_off
+    } else {
+      line.speaker == :rival
+    }
+  }
+  claim (@transcript.size % 2 == 1) == (@speaker == :rival or @outcome is not none)
+
+  // No hearing outlasts its lamp.
+  claim @dispute.oil_left(@transcript) >= if @speaker == :rival { 1 } else { 0 }
+
 pub fn Hearing.new(take dispute: Dispute, complaint: Str) -> Hearing {
+  claim result.transcript.is_empty() and result.spoken == 0 and result.outcome is none
+  claim result.dispute == dispute and result.speech == split_words(complaint)
   claim result.all_words().is_empty()
 
   Hearing { dispute, speech: split_words(complaint) }
 }
 
 // The words of the current turn that have been spoken so far.
-pub fn Hearing.heard(self) -> [Text] { @speech[..@spoken] }
+pub fn Hearing.heard(self) -> [Text] {
+  claim result.size == @spoken and every i, word in result { word == @speech[i] }
+
+  @speech[..@spoken]
+}
 
 pub spec fn Hearing.all_words(self) -> [Text] {
   @transcript.flat_map(line => line.words) + @heard()
@@ -51,6 +75,20 @@ pub fn Hearing.advance(edit self) {
 
   claim @transcript[..old @transcript.size] == old @transcript
 
+  // A turn that runs to its end is one whole line, under its speaker's name. A verdict is final.
+  claim if old @outcome is not none {
+    identical(self, old self)
+  } else if old @spoken < old @speech.size {
+    identical(self, Hearing { ..old self, spoken: old @spoken + 1 })
+  } else {
+    line = Line { speaker: old @speaker, words: old @speech, is_cut_off: false }
+    @transcript == old @transcript + [line]
+      and @spoken == 0
+      and (line.speaker == :player or @swallowed.is_empty())
+  }
+
+  claim @dispute == old @dispute
+
   if @outcome is not none { return }
   if @spoken < @speech.size { @spoken += 1 } else { @end_turn() }
 }
@@ -63,6 +101,10 @@ pub fn Hearing.interrupt(edit self) {
       and @transcript.last() is some(line)
       and line.speaker == :rival
       and line.words == old @heard()
+      and line.words + @swallowed == old @speech
+      and line.is_cut_off == not @swallowed.is_empty()
+      and @spoken == 0
+      and @dispute == old @dispute
   } else {
     identical(self, old self)
   }
@@ -72,6 +114,7 @@ pub fn Hearing.interrupt(edit self) {
 
 fn Hearing.end_turn(edit self) {
   proved require @outcome is none
+  proved require @speaker == :rival or @spoken == @speech.size
 
   line = Line { speaker: @speaker, words: @heard(), is_cut_off: @spoken < @speech.size }
   @transcript.push(line)

@@ -45,7 +45,14 @@ pub fn Record.evidence(self, point: Point) -> Int? {
   if @meanings[last] == some(:concedes(point)) { last } else { none }
 }
 
-pub fn Record.holds(self, point: Point) -> Bool { @evidence(point) is not none }
+pub fn Record.holds(self, point: Point) -> Bool {
+  claim result == any at in 0..@meanings.size {
+    @meanings[at] == some(:concedes(point))
+      and every later in at + 1..@meanings.size { @meanings[later] != some(:retracts(point)) }
+  }
+
+  @evidence(point) is not none
+}
 
 // Each point that the rival is held to, once.
 pub fn Record.concessions(self) -> List<Point> {

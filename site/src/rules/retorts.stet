@@ -5,6 +5,12 @@ import ./recipes { pick }
 import ./transcript { Line, dice }
 
 pub fn retort(dispute: Dispute, transcript: [Line]) -> List<Text> {
+  proved require not transcript.is_empty()
+
+  // It's an answer to the line that has just ended.
+  claim dispute.record(transcript).meanings.last() is some(latest)
+    and any answer in answers_to(latest) { result == split_words(answer) }
+
   var rng = dice(transcript)
   meaning = dispute.record(transcript).meanings[transcript.size - 1]
   split_words(pick(answers_to(meaning), edit rng))
