@@ -1,9 +1,12 @@
 // These check the scripts themselves, which the proofs take on trust.
+import ../clerk { Clerk }
 import ../rules/clauses { Clause, Meaning, join_words }
 import ../rules/grammar { understand }
 import ../rules/hearing { Hearing }
+import ../rules/honors { Honor }
 import ../rules/recipes { Recipe }
-import ./rulings { AnswerKey }
+import ../rules/rival { temper }
+import ./rulings { AnswerKey, split_reaction }
 
 fn every_speech(recipe: Recipe) -> List<List<Clause>> {
   var speeches: List<List<Clause>> = [[]]
@@ -69,4 +72,88 @@ test "any presses lead to a verdict, on a transcript of just what was heard" (
 
   expect hearing.outcome is not none
   expect hearing.transcript.flat_map(line => line.words) == heard
+}
+
+// Presses at random seldom land on a concession, so most of these aim for one.
+type Press = on_cue | on_last_cue | early | late | at_word(u8) | absent
+
+// Returns how many words the rival gets out, given the ruling that each cut would have.
+fn words_before(press: Press, cuts: [Meaning?]) -> Int {
+  cue = cuts.find_where(it => it is some(:concedes(_))) else 0
+  match press {
+    :on_cue => cue + 1
+    :on_last_cue => (cuts.find_last_where(it => it is some(:concedes(_))) else cuts.size - 1) + 1
+    :early => max(cue, 1)
+    :late => min(cue + 2, cuts.size)
+    :at_word(word) => Int(word) % cuts.size + 1
+    :absent => cuts.size
+  }
+}
+
+// Lets a copy of the hearing run on, to find out what the rival means to say.
+fn whole_speech(hearing: Hearing) -> List<Text> {
+  var polite = copy hearing
+  while polite.speaker == :rival { polite.advance() }
+  polite.transcript[hearing.transcript.size].words
+}
+
+fn fitting_reactions(clerk: Clerk) -> List<Text> {
+  last = clerk.entries.last() else return ["Listen well, bird!", "Hear me, Judge!"]
+  if last.ruling is some(:concedes(point)) {
+    return ["Never mind", "Wait! Forget", "Enough about"].map(it => "{it} {point.subject}!")
+  }
+
+  if last.text.ends_with("!") { return ["And another thing!", "Mark this too!"] }
+  ["Let me finish!", "Will you let me finish?", "Now, where was I?"]
+}
+
+// Wherever it's cut, a speech neither retracts what doesn't stand nor offers a demand that does.
+fn check_speech(clerk: Clerk, speech: [Text], cuts: [Meaning?]) {
+  expect fitting_reactions(clerk).has(split_reaction(join_words(speech)).0)
+  expect cuts.last() is some(some(_))
+  for ruling in cuts {
+    if ruling is some(:retracts(point)) { expect clerk.standing.has(point) }
+    if ruling is some(:concedes(point)) and clerk.demands.has(point) {
+      expect not clerk.standing.has(point)
+    }
+  }
+}
+
+fn check_record(clerk: Clerk, hearing: Hearing) {
+  (dispute, lines) = (hearing.dispute, hearing.transcript)
+  record = dispute.record(lines)
+  expect hearing.outcome == clerk.outcome()
+  expect record.concessions() == clerk.standing
+  expect record.keepsakes(dispute.demands) == clerk.keepsakes()
+  expect record.black_marks() == clerk.accusations().size
+  expect (dispute.oil_left(lines), temper(lines)) == (clerk.oil, clerk.temper)
+  expect Honor.all.filter(honor => honor.is_earned(dispute, lines)) == clerk.honors()
+}
+
+test "after every line, the rival and the judge agree with a clerk who reads the transcript" (
+  quarrel: Quarrel,
+  opening: u8,
+  presses: List<Press>,
+  habit: Press,
+) {
+  dispute = quarrel.dispute()
+  var hearing = Hearing(dispute, dispute.complaints[Int(opening) % dispute.complaints.size])
+  var clerk = Clerk(quarrel)
+  expect dispute.demands == clerk.demands
+  loop {
+    while hearing.speaker == :player and hearing.outcome is none { hearing.advance() }
+    check_record(clerk, hearing)
+    if hearing.outcome is not none { break }
+
+    speech = whole_speech(hearing)
+    cuts = List.filled_by(speech.size, at => clerk.key.ruling_on(join_words(speech[..at + 1])))
+    check_speech(clerk, speech, cuts)
+
+    count = words_before(presses.get(clerk.entries.size) else habit, cuts)
+    for _ in 0..count { hearing.advance() }
+    hearing.interrupt()
+    line = join_words(speech[..count]) + if count < speech.size { "—" } else { "!" }
+    expect hearing.transcript.last()?.text() == line
+    clerk.note(line)
+  }
 }

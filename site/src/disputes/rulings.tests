@@ -51,6 +51,14 @@ fn read_heading(heading: Str) -> Meaning {
 // The line is one of the rival's, without the mark that ends it.
 pub fn AnswerKey.ruling_on(self, line: Str) -> Meaning? { @statements.get(split_reaction(line).1) }
 
+pub fn AnswerKey.point_about(self, subject: Str) -> Point {
+  for _, ruling in @statements {
+    if ruling is :concedes(point) and point.subject == subject { return point }
+  }
+
+  panic("nothing in the key has that subject")
+}
+
 // A speech opens with an exclamation or a question, and the rest is its statement.
 pub fn split_reaction(line: Str) -> (Str, Str) {
   end = line.bytes.find_last_where(byte => byte is '!' | '?') else return ("", line)

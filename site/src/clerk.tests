@@ -1,0 +1,66 @@
+// A plain model of the judge, for tests to compare the game with. The clerk reads the rival's lines
+// as they're printed, looks them up in the answer key, and calls none of the game's rules.
+import ./disputes/quarrels { Quarrel }
+import ./disputes/rulings { AnswerKey }
+import ./rules/clauses { Meaning, Point }
+import ./rules/honors { Honor }
+import ./rules/judge { Outcome }
+
+// The subjects of a quarrel's demands, and its drops of oil.
+table terms(quarrel: Quarrel) -> (List<Str>, Int) {
+  :goat   => (["the goat", "the gate", "the cabbages"], 10)
+  :teapot => (["the teapot", "the lid", "your tea"], 12)
+  :bell   => (["the bell", "waking you", "your voice"], 13)
+  :moon   => (["the moon", "your pond", "the bite", "your wits"], 13)
+}
+
+// One of the rival's lines. Its number counts from 1, and counts the heron's lines too.
+pub data Entry { number: Int, text: Text, ruling: Meaning? }
+
+pub data Clerk {
+  key: AnswerKey,
+  demands: List<Point>,
+  oil: Int,
+  temper: Int = 0,
+  entries: List<Entry> = [],
+
+  // Oldest first. A point that's conceded again moves to the end.
+  standing: List<Point> = [],
+}
+
+pub fn Clerk.new(quarrel: Quarrel) -> Clerk {
+  key = AnswerKey(quarrel)
+  (subjects, oil) = terms(quarrel)
+  Clerk { demands: subjects.map(subject => key.point_about(subject)), key, oil }
+}
+
+pub fn Clerk.note(edit self, text: Str) {
+  is_cut_off = text.ends_with("—")
+  words = text.strip_suffix(if is_cut_off { "—" } else { "!" }) else panic("a line has no ending")
+  ruling = @key.ruling_on(words)
+  if ruling is some(:concedes(point) | :retracts(point)) { @standing.retain(it => it != point) }
+  if ruling is some(:concedes(point)) { @standing.push(point) }
+  @entries.push(Entry { number: 2 * @entries.size + 2, text, ruling })
+  @oil -= 1
+  @temper = (@temper + if is_cut_off { 1 } else { -2 }).clamp(0, 4)
+}
+
+pub fn Clerk.accusations(self) -> List<Entry> {
+  @entries.filter(entry => entry.ruling is some(:accuses))
+}
+
+pub fn Clerk.keepsakes(self) -> List<Point> { @standing.filter(point => not @demands.has(point)) }
+
+pub fn Clerk.outcome(self) -> Outcome? {
+  if @accusations().size == 2 { return :disgraced }
+  if @demands.all(point => @standing.has(point)) { return :won }
+  if @oil == 0 { :out_of_oil } else { none }
+}
+
+pub fn Clerk.honors(self) -> List<Honor> {
+  if @outcome() is not some(:won) { return [] }
+  var honors: List<Honor> = [:victory]
+  if @keepsakes().size >= 2 { honors.push(:collector) }
+  if @accusations().is_empty() and @oil >= 3 { honors.push(:spotless) }
+  honors
+}
