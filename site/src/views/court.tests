@@ -1,0 +1,182 @@
+// Whole hearings are played in the page, and all that it shows is compared with the clerk's notes.
+// These also run the rules as JavaScript, which the proofs and the plain tests don't.
+import test_tabs { BrowserTab, css }
+import ../clerk { Clerk, Entry }
+import ../disputes/quarrels { Quarrel }
+import ../disputes/rulings { split_reaction }
+import ../playing { begin_quarrel, caption, is_over, is_rival_speaking, wait_until }
+import ../rules/clauses { Point }
+import ../rules/judge { Outcome }
+
+with test_tabs
+
+// A trusting player cuts in on any concession, and a wary one also stops whatever can't lead to
+// one.
+type Style = silent | trusting | wary
+
+fn Style.presses_at(self, clerk: Clerk, words: Str) -> Bool {
+  if self is :silent { return false }
+  if clerk.key.ruling_on(words) is some(:concedes(_)) { return true }
+  start = split_reaction(words).1
+  self is :wary
+    and clerk.key.statements.any((statement, _) => statement.starts_with(start))
+    and not clerk.key.statements.any(
+      (statement, ruling) => statement.starts_with(start) and ruling is :concedes(_)
+    )
+}
+
+// Asks for each word in turn, and returns the line that the transcript should get.
+fn hear_line(tab: BrowserTab, clerk: Clerk, style: Style) -> Text {
+  var words = ""
+  while is_rival_speaking(tab) {
+    expect caption(tab).starts_with(words) and caption(tab) != words
+    expect tab.texts(css(".bench, .swallowed")) == [""]
+    words = caption(tab)
+    tab.press(if style.presses_at(clerk, words) { "space" } else { "n" })
+  }
+
+  words + if tab.count(css(".swallowed s")) > 0 { "—" } else { "!" }
+}
+
+table heading(point: Point) -> Str {
+  Point { kind: :promise, .. }    => "Promise"
+  Point { kind: :admission, .. }  => "Admission"
+  Point { kind: :compliment, .. } => "Compliment"
+}
+
+fn printed_ruling(entry: Entry, rival: Str) -> Text {
+  match entry.ruling {
+    some(:concedes(point)) => "{heading(point)} {rival} {point.gist}."
+    some(:retracts(point)) => "Taken back The {point.kind.name} no longer stands."
+    some(:accuses) => "Accusation A black mark against you."
+    some(:refuses) => "Refusal That is to say, never."
+    some(:denies) => "Denial Nothing is admitted."
+    some(:insults) => "Insult Rude, but legal."
+    none => "Unfinished It counts for nothing."
+  }
+}
+
+fn check_court(tab: BrowserTab, clerk: Clerk, rival: Str) {
+  latest = clerk.entries[clerk.entries.size - 1]
+  held = clerk.demands.filter(point => clerk.standing.has(point))
+  expect caption(tab) == latest.text
+  expect tab.texts(css(".bench")) == [printed_ruling(latest, rival)]
+  expect tab.texts(css(".demands .held")) == held.map(point => "{heading(point)} …{point.gist}")
+  expect tab.texts(css(".keepsakes li")) == clerk.keepsakes().map(point => "…{point.gist}")
+  expect (tab.count(css(".prize.won")) == 1) == held.has(clerk.demands[0])
+  expect ["oil", "temper", "marks"].map(gauge => tab.count(css(".{gauge} .lit")))
+    == [clerk.oil, clerk.temper, clerk.accusations().size]
+}
+
+// Returns the heron's line as the cloth last showed it. Her final one gives way to the verdict
+// before it gets its period.
+fn hear_heron(tab: BrowserTab) -> Text {
+  var shown = ""
+  wait_until(() => {
+    if tab.texts(css(".retort")) is [words] { shown = words }
+    is_rival_speaking(tab) or is_over(tab)
+  })
+
+  if is_over(tab) { "{shown}." } else { shown }
+}
+
+fn check_transcript(tab: BrowserTab, clerk: Clerk, rival: Str, heron_lines: [Text]) {
+  var script: List<(Text, Text)> = [("Widow Wimble", heron_lines[0])]
+  for turn, entry in clerk.entries {
+    script.extend([(rival, entry.text), ("Widow Wimble", heron_lines[turn + 1])])
+  }
+
+  expect tab.texts(css(".minutes .line")) == script.map(((_, line)) => line)
+  expect tab.texts(css(".minutes .speaker"))
+    == List.filled_by(script.size, at => "{at + 1}. {script[at].0}")
+  expect tab.texts(css(".by-rival .ruling")) == clerk.entries.map(it => printed_ruling(it, rival))
+  expect tab.count(css(".by-player .ruling")) == 0
+  tab.click("Copy")
+  expect tab.copied() == script.map(((name, line)) => "{name}: {line}").join("\n")
+}
+
+fn citing(entry: Entry) -> Text { "Line {entry.number}: {entry.text}" }
+
+fn check_reasons(tab: BrowserTab, clerk: Clerk, rival: Str) {
+  var reasons = List<Text>(), citations = List<Text>()
+  for point in clerk.demands + clerk.keepsakes() {
+    mention = clerk.entries.last_where(
+      entry => entry.ruling is some(:concedes(said) | :retracts(said)) and said == point
+    )
+    if mention is some(entry) { citations.push(citing(entry)) }
+    reasons.push(
+      if mention is none {
+        "I heard no {point.kind.name} about {point.subject}."
+      } else if clerk.standing.has(point) {
+        "{rival} {point.gist}."
+      } else {
+        "The {point.kind.name} about {point.subject} was taken back."
+      }
+    )
+  }
+
+  accusations = clerk.accusations()
+  expect tab.texts(css(".findings b")) == reasons + accusations.map(_ => "You stand accused.")
+  expect tab.texts(css(".findings p")) == citations + accusations.map(citing)
+  expect tab.count(css(".findings .upheld")) == clerk.standing.size
+}
+
+fn check_decree(tab: BrowserTab, outcome: Outcome, rival: Str) {
+  expect tab.texts(css(".decree, .pronouncement")) == match outcome {
+    :won => [
+      "The judge finds for you!",
+      "“I can't know what was meant. I know only what was said.”",
+    ]
+    :disgraced => [
+      "The judge finds for {rival}.",
+      "“Twice you were accused, Widow Wimble, and twice you let it stand.”",
+    ]
+    :out_of_oil => [
+      "The judge finds for {rival}.",
+      "“The lamp is out, and I haven't heard enough.”",
+    ]
+  }
+}
+
+fn play_and_check(quarrel: Quarrel, style: Style) -> Clerk {
+  tab = begin_quarrel(quarrel.title)
+  tab.type("Pace", "Untimed")
+  var clerk = Clerk(quarrel), heron_lines: List<Text> = [hear_heron(tab)]
+  while clerk.outcome() is none {
+    clerk.note(hear_line(tab, clerk, style))
+    check_court(tab, clerk, quarrel.rival)
+    heron_lines.push(hear_heron(tab))
+  }
+
+  outcome = clerk.outcome() else never
+  check_decree(tab, outcome, quarrel.rival)
+  check_reasons(tab, clerk, quarrel.rival)
+  check_transcript(tab, clerk, quarrel.rival, heron_lines)
+  expect tab.texts(css(".honors .earned")) == clerk.honors().map(honor => copy honor.label)
+  expect tab.is_visible("Next dispute") == (outcome is :won and quarrel is not :moon)
+  tab.click("All disputes")
+  expect tab.count(css("[aria-selected=true] .earned")) == clerk.honors().size
+  expect tab.count(css(".earned")) == clerk.honors().size
+  clerk
+}
+
+test "a wary player wins each dispute, and every screen agrees with the clerk" {
+  set_time_limit(120s)
+  expect play_and_check(each(Quarrel.all), :wary).outcome() is some(:won)
+}
+
+test "a player who lets two accusations finish is disgraced, and every screen agrees" {
+  set_time_limit(120s)
+  expect play_and_check(:teapot, :trusting).outcome() is some(:disgraced)
+}
+
+test "a player who never interrupts runs out of oil, and every screen agrees" {
+  set_time_limit(120s)
+  expect play_and_check(:goat, :silent).outcome() is some(:out_of_oil)
+}
+
+test "a player who lets a retraction finish loses that point, and every screen agrees" {
+  set_time_limit(120s)
+  clerk = play_and_check(each(Quarrel.bell, :moon), :trusting)
+  expect clerk.entries.any(entry => entry.ruling is some(:retracts(_)))
+}
