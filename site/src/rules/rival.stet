@@ -127,6 +127,8 @@ fn reactions(transcript: [Line], record: Record) -> List<Clause> {
 
 // Each interruption heats the rival by one degree, and each finished speech cools by two.
 pub fn temper(transcript: [Line]) -> Int {
+  claim 0 <= result <= 4
+
   var heat = 0
   for line in transcript {
     if line.speaker == :player { continue }

@@ -84,3 +84,35 @@ test "a hearing and the playbill fit a phone" {
   tab.reload()
   expect not tab.overflows_horizontally(css("html"))
 }
+
+test "no word is spoken or cut off during a pause" {
+  tab = begin_hearing()
+  wait_for(tab, ["my goat"])
+  tab.type("Pace", "Untimed")
+  before = caption(tab)
+  tab.press("p")
+  tab.press("n")
+  tab.press("space")  // This presses Carry on, which has the focus.
+  expect not tab.is_visible("The court is in recess")
+  expect caption(tab) == before and is_rival_speaking(tab)
+}
+
+test "a key that's held down interrupts only once" {
+  key = each("space", "enter")
+  tab = begin_hearing()
+  wait_for(tab, ["my goat"])
+  tab.key_down(key)
+  expect caption(tab).ends_with("my goat—")
+  wait_until(() => is_rival_speaking(tab))
+  tab.key_repeat(key)
+  expect is_rival_speaking(tab)
+}
+
+test "N can't hurry a timed speech, and a right click doesn't interrupt it" {
+  tab = begin_hearing()
+  wait_for(tab, ["my goat"])
+  before = caption(tab)
+  tab.press("n")
+  tab.right_click(css(".theatre"))
+  expect caption(tab) == before
+}

@@ -1,4 +1,4 @@
-import test_tabs { css }
+import test_tabs { css, open_tab }
 import ../playing { begin_hearing, goat_cues, is_over, play }
 
 with test_tabs
@@ -68,4 +68,19 @@ test "a win leads on to the next dispute" {
   _ = play(tab, goat_cues)
   tab.click("Next dispute")
   expect tab.texts(css(".briefing h2")) == ["The Borrowed Teapot"]
+}
+
+test "a win in one tab doesn't undo what another saved during its hearing" {
+  set_time_limit(120s)
+  slower = begin_hearing()
+  slower.press("p")
+  faster = open_tab("/")
+  faster.click("Begin the hearing")
+  _ = play(faster, goat_cues + ["a fool", "truly sorry", "lovely legs", "will dance"])
+  expect faster.count(css(".honors .earned")) == 3
+  slower.click("Carry on")
+  _ = play(slower, goat_cues)
+  expect slower.count(css(".honors .earned")) == 2
+  slower.reload()
+  expect slower.count(css("[aria-selected=true] .earned")) == 3
 }
