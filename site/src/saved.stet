@@ -18,6 +18,8 @@ pub fn set_muted(is_on: Bool) { @slot.change(it => it.is_muted = is_on) }
 
 pub fn best_stars(quarrel: Quarrel) -> Int { @slot.value.stars.get(quarrel.name) else 0 }
 
+// The comparison is inside the change, since another tab may have saved more than this one knows.
 pub fn award(quarrel: Quarrel, stars: Int) {
-  if stars > best_stars(quarrel) { @slot.change(it => it.stars[quarrel.name] = stars) }
+  if stars == 0 { return }
+  @slot.change(it => it.stars[quarrel.name] = max(stars, it.stars.get(quarrel.name) else 0))
 }

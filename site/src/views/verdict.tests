@@ -84,3 +84,12 @@ test "a win in one tab doesn't undo what another saved during its hearing" {
   slower.reload()
   expect slower.count(css("[aria-selected=true] .earned")) == 3
 }
+
+test "a worse win keeps the better stars, even if this tab hasn't yet heard of them" {
+  tab = begin_hearing()
+  tab.store(:local, "let-me-finish", `{"is_muted":true,"stars":{"goat":3}}`, is_heard: false)
+  _ = play(tab, goat_cues)
+  expect tab.count(css(".honors .earned")) == 2
+  tab.reload()
+  expect tab.count(css("[aria-selected=true] .earned")) == 3
+}
