@@ -108,9 +108,11 @@ fn fitting_reactions(clerk: Clerk) -> List<Text> {
 }
 
 // Wherever it's cut, a speech neither retracts what doesn't stand nor offers a demand that does.
+// The first one offers the prize.
 fn check_speech(clerk: Clerk, speech: [Text], cuts: [Meaning?]) {
   expect fitting_reactions(clerk).has(split_reaction(join_words(speech)).0)
   expect cuts.last() is some(some(_))
+  if clerk.entries.is_empty() { expect cuts.has(some(:concedes(clerk.demands[0]))) }
   for ruling in cuts {
     if ruling is some(:retracts(point)) { expect clerk.standing.has(point) }
     if ruling is some(:concedes(point)) and clerk.demands.has(point) {

@@ -56,6 +56,7 @@ pub spec fn is_supported(finding: Finding, record: Record) -> Bool {
     :withdrawn(point, line) => 0 <= line < meanings.size
       and meanings[line] == some(:retracts(point))
       and not record.holds(point)
+      and not meanings[line + 1..].has(some(:retracts(point)))
     :unheard(point) => every meaning in meanings { meaning != some(:concedes(point)) }
     :accused(line) => 0 <= line < meanings.size and meanings[line] is some(:accuses)
   }

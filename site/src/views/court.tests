@@ -10,13 +10,13 @@ import ../rules/judge { Outcome }
 
 with test_tabs
 
-// A trusting player cuts in on any concession, and a wary one also stops whatever can't lead to
-// one.
-type Style = silent | trusting | wary
+// A hasty player cuts in on the first word, and a trusting one on any concession. A wary one also
+// stops whatever can't lead to a concession.
+type Style = silent | hasty | trusting | wary
 
 fn Style.presses_at(self, clerk: Clerk, words: Str) -> Bool {
   if self is :silent { return false }
-  if clerk.key.ruling_on(words) is some(:concedes(_)) { return true }
+  if self is :hasty or clerk.key.ruling_on(words) is some(:concedes(_)) { return true }
   start = split_reaction(words).1
   self is :wary
     and clerk.key.statements.any((statement, _) => statement.starts_with(start))
@@ -56,10 +56,18 @@ fn printed_ruling(entry: Entry, rival: Str) -> Text {
   }
 }
 
+// Whether the line and the words that fall from it make up a statement. Those lose their commas.
+fn is_whole_speech(clerk: Clerk, line: Str, swallowed: [Text]) -> Bool {
+  said = line.strip_suffix("—") else line.strip_suffix("!") else line
+  speech = "{said} {swallowed.join(" ")}".trim().replace(",", "")
+  clerk.key.statements.keys().any(it => it.replace(",", "") == split_reaction(speech).1)
+}
+
 fn check_court(tab: BrowserTab, clerk: Clerk, rival: Str) {
   latest = clerk.entries[clerk.entries.size - 1]
   held = clerk.demands.filter(point => clerk.standing.has(point))
   expect caption(tab) == latest.text
+  expect is_whole_speech(clerk, latest.text, tab.texts(css(".swallowed s")))
   expect tab.texts(css(".bench")) == [printed_ruling(latest, rival)]
   expect tab.texts(css(".demands .held")) == held.map(point => "{heading(point)} …{point.gist}")
   expect tab.texts(css(".keepsakes li")) == clerk.keepsakes().map(point => "…{point.gist}")
@@ -155,6 +163,7 @@ fn play_and_check(quarrel: Quarrel, style: Style) -> Clerk {
   expect tab.texts(css(".honors .earned")) == clerk.honors().map(honor => copy honor.label)
   expect tab.is_visible("Next dispute") == (outcome is :won and quarrel is not :moon)
   tab.click("All disputes")
+  expect tab.texts(css(".demands li")) == clerk.demands.map(it => "{heading(it)} …{it.gist}")
   expect tab.count(css("[aria-selected=true] .earned")) == clerk.honors().size
   expect tab.count(css(".earned")) == clerk.honors().size
   clerk
@@ -170,9 +179,9 @@ test "a player who lets two accusations finish is disgraced, and every screen ag
   expect play_and_check(:teapot, :trusting).outcome() is some(:disgraced)
 }
 
-test "a player who never interrupts runs out of oil, and every screen agrees" {
+test "a player who never interrupts, or always does, runs out of oil, and every screen agrees" {
   set_time_limit(120s)
-  expect play_and_check(:goat, :silent).outcome() is some(:out_of_oil)
+  expect play_and_check(:goat, each(Style.silent, :hasty)).outcome() is some(:out_of_oil)
 }
 
 test "a player who lets a retraction finish loses that point, and every screen agrees" {
