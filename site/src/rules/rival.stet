@@ -31,10 +31,13 @@ pub fn next_speech(dispute: Dispute, transcript: [Line]) -> List<Text> {
   turn = rival_turns(transcript)
   at_issue: List<Point> = if turn == 0 { [dispute.prize()] } else { copy dispute.demands }
   aim = choose_aim(dispute.plan[turn], at_issue, record, edit rng)
-  recipe = pick(freshest(recipes_for(dispute, aim), transcript), edit rng)
+  recipes = recipes_for(dispute, aim)
+  recipe = pick(freshest(recipes, transcript), edit rng)
   preface = pick(reactions(transcript, record), edit rng)
   body = recipe.build(edit rng)
   prove is_fitting_preface(preface, dispute, transcript)
+  prove every candidate in recipes { is_fitting_recipe(candidate, dispute, transcript) }
+  prove recipes.has(recipe)
   prove is_fitting_recipe(recipe, dispute, transcript)
   prove recipe.can_build(body)
   preface.words + body.flat_map(clause => clause.words)
@@ -92,6 +95,16 @@ fn choose_aim(move: Move, demands: [Point], record: Record, edit rng: Rng) -> Ai
   claim if result is :retract(point) { record.holds(point) }
   claim if result is :argue(point) { demands.has(point) and not record.holds(point) }
 
+  // The plan is followed, except that there may be nothing to retract.
+  spec can_retract = move is :retract and any point in demands { record.holds(point) }
+  claim match result {
+    :retract(point) => can_retract and demands.has(point)
+    :argue(_) => move is :argue | :retract and not can_retract
+    :digress => move is :digress
+    :bluster => move is :bluster
+    :accuse => move is :accuse
+  }
+
   conceded = demands.filter(point => record.holds(point))
   match move {
     :retract if not conceded.is_empty() => :retract(pick(conceded, edit rng))
@@ -114,6 +127,8 @@ fn recipes_for(dispute: Dispute, aim: Aim) -> List<Recipe> {
 
 // Leaves out the recipes whose main clause has been heard already, unless that's all of them.
 fn freshest(recipes: [Recipe], transcript: [Line]) -> List<Recipe> {
+  claim result.is_empty() == recipes.is_empty() and every recipe in result { recipes.has(recipe) }
+
   heard = transcript.map(line => line.text()).join("\n")
   fresh = recipes.filter(recipe => not heard.contains(join_words(recipe.slots[0][0].words)))
   if fresh.is_empty() { recipes } else { fresh }
