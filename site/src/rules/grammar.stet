@@ -32,6 +32,7 @@ pub fn parse(phrasebook: [Clause], words: [Text]) -> List<Clause>? {
 
   var clauses = List<Clause>(), used = 0
   while used < words.size {
+    // The clauses so far spell out exactly the words that have been used.
     invariant 0 <= used <= words.size and words_of(clauses) == words[..used]
 
     clause = try longest_opening(phrasebook, words[used..])

@@ -35,6 +35,8 @@ pub fn next_speech(dispute: Dispute, transcript: [Line]) -> List<Text> {
   recipe = pick(freshest(recipes, transcript), edit rng)
   preface = pick(reactions(transcript, record), edit rng)
   body = recipe.build(edit rng)
+
+  // These are the preface, the recipe and the body that the claim says there are.
   prove is_fitting_preface(preface, dispute, transcript)
   prove every candidate in recipes { is_fitting_recipe(candidate, dispute, transcript) }
   prove recipes.has(recipe)
