@@ -3,6 +3,13 @@ import ./playing { begin_hearing, caption, is_rival_speaking, wait_for, wait_unt
 
 with test_tabs
 
+test "the heron's opening complaint isn't put in the rival's mouth" {
+  tab = begin_hearing()
+  wait(1400ms)
+  expect tab.texts(css(".retort .word")).size == 4
+  expect caption(tab) == ""
+}
+
 test "a speech appears one word at a time" {
   tab = begin_hearing()
   wait_until(() => is_rival_speaking(tab))
