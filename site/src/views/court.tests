@@ -30,7 +30,7 @@ fn hear_line(tab: BrowserTab, clerk: Clerk, style: Style) -> Text {
   var words = ""
   while is_rival_speaking(tab) {
     expect caption(tab).starts_with(words) and caption(tab) != words
-    expect tab.texts(css(".bench, .swallowed")) == [""]
+    expect tab.texts(css(".bench, .swallowed, .retort")) == [""]
     words = caption(tab)
     tab.press(if style.presses_at(clerk, words) { "space" } else { "n" })
   }
@@ -77,12 +77,16 @@ fn check_court(tab: BrowserTab, clerk: Clerk, rival: Str) {
 }
 
 // Returns the heron's line as the cloth last showed it. Her final one gives way to the verdict
-// before it gets its period.
-fn hear_heron(tab: BrowserTab) -> Text {
+// before it gets its period. All the while, the rival's caption has his last line and nothing else.
+fn hear_heron(tab: BrowserTab, clerk: Clerk) -> Text {
   var shown = ""
   wait_until(() => {
-    if tab.texts(css(".retort")) is [words] { shown = words }
-    is_rival_speaking(tab) or is_over(tab)
+    if is_rival_speaking(tab) or is_over(tab) { return true }
+    expect caption(tab) == (clerk.entries.last()?.text else "")
+    words = tab.texts(css(".retort")).join("")
+    expect words.starts_with(shown)
+    shown = words
+    false
   })
 
   if is_over(tab) { "{shown}." } else { shown }
@@ -149,11 +153,12 @@ fn check_decree(tab: BrowserTab, outcome: Outcome, rival: Str) {
 fn play_and_check(quarrel: Quarrel, style: Style) -> Clerk {
   tab = begin_quarrel(quarrel.title)
   tab.type("Pace", "Untimed")
-  var clerk = Clerk(quarrel), heron_lines: List<Text> = [hear_heron(tab)]
+  var clerk = Clerk(quarrel)
+  var heron_lines: List<Text> = [hear_heron(tab, clerk)]
   while clerk.outcome() is none {
     clerk.note(hear_line(tab, clerk, style))
     check_court(tab, clerk, quarrel.rival)
-    heron_lines.push(hear_heron(tab))
+    heron_lines.push(hear_heron(tab, clerk))
   }
 
   outcome = clerk.outcome() else never
