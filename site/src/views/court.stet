@@ -27,7 +27,8 @@ pub view Court(hearing: Hearing) {
 // The rival's last line stays up, with its ruling, until the next one begins.
 view RivalCaption(hearing: Hearing, record: Record) {
   last = if hearing.can_interrupt() { none } else { last_rival_line(hearing) }
-  words = if last is some(at) { hearing.transcript[at].words[..] } else { hearing.heard() }
+  so_far: [Text] = if hearing.speaker == :rival { hearing.heard() } else { [] }
+  words = if last is some(at) { hearing.transcript[at].words[..] } else { so_far }
 
   <p class="speech">
     <span class="said" aria-live="assertive">
