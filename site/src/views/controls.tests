@@ -56,6 +56,15 @@ test "the space bar still interrupts after a change of pace" {
   expect caption(tab).ends_with("my goat—")
 }
 
+test "the space bar still interrupts after a look at the paces that changes nothing" {
+  tab = begin_hearing()
+  tab.click("Pace")
+  tab.press("escape")
+  wait_for(tab, ["my goat"])
+  tab.press("space")
+  expect caption(tab).ends_with("my goat—")
+}
+
 test "Enter works the button" {
   tab = begin_hearing()
   wait_for(tab, ["my goat"])
