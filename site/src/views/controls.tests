@@ -65,6 +65,23 @@ test "the space bar still interrupts after a look at the paces that changes noth
   expect caption(tab).ends_with("my goat—")
 }
 
+const focusable = "a, button, input, select, textarea, [tabindex]"
+
+test "each of the game's keys works, whichever control has the focus" {
+  tab = begin_hearing()
+  tab.type("Pace", "Untimed")
+  wait_until(() => is_rival_speaking(tab))
+  tab.focus("Pace")
+  for _ in 0..each(0..tab.count(css(focusable))) { tab.press("tab") }
+
+  tab.press("n")
+  expect tab.count(css(".said .word")) == 2
+  tab.press("space")
+  expect caption(tab).ends_with("—")
+  tab.press("p")
+  expect tab.is_visible("The court is in recess")
+}
+
 test "Enter works the button" {
   tab = begin_hearing()
   wait_for(tab, ["my goat"])
