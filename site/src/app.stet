@@ -56,7 +56,10 @@ fn change_pace(pace: Pace) {
 
 fn hear_key(event: KeyEvent) {
   if not game.is_in_session { return }
-  control = @listener.press(event, controls.commands) else return
+
+  // The list of paces counts as a text field, and would keep these keys for itself.
+  key = KeyEvent { ..event, in_text_field: false }
+  control = @listener.press(key, controls.commands) else return
   event.prevent_default()
   if not event.repeat { controls.run(control) }
 }
