@@ -56,6 +56,13 @@ test "the space bar still interrupts after a change of pace" {
   expect caption(tab).ends_with("my goat—")
 }
 
+test "the arrow keys go from one pace to the next in mid-hearing" {
+  tab = begin_hearing()
+  tab.press_in("Pace", "up")
+  tab.press("up")
+  expect tab.value("Pace") == "untimed"
+}
+
 test "the space bar still interrupts after a look at the paces that changes nothing" {
   tab = begin_hearing()
   tab.click("Pace")
@@ -109,6 +116,14 @@ test "a hearing and the playbill fit a phone" {
   expect not tab.overflows_horizontally(css("html"))
   tab.reload()
   expect not tab.overflows_horizontally(css("html"))
+}
+
+test "a change of pace leaves the speech in sight on a phone that's held sideways" {
+  tab = begin_hearing()
+  tab.resize(844, 390)
+  wait_until(() => is_rival_speaking(tab))
+  tab.type("Pace", "Gentle")
+  expect tab.bounding_box(css(".speech")).y >= 0.0
 }
 
 test "no word is spoken or cut off during a pause" {
