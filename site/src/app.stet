@@ -29,7 +29,7 @@ view Masthead() {
   <header>
     <h1>"Let Me Finish" <span aria-hidden="true">"—"</span></h1>
     <p class="wide-only">"Interrupt at just the right word, and an insult becomes a promise."</p>
-    <select aria-label="Pace" value={saved.pace} on.change={change_pace(value)}>
+    <select aria-label="Pace" value={saved.pace} on.change={saved.set_pace(value)}>
       for pace in Pace.all { <option value={pace.name}>{pace.label}</option> }
     </select>
     <button
@@ -46,12 +46,6 @@ view Masthead() {
       </button>
     }
   </header>
-}
-
-// If the list kept the focus, the space bar would open it and not interrupt.
-fn change_pace(pace: Pace) {
-  saved.set_pace(pace)
-  if game.is_in_session { Window.focus("interrupt") }
 }
 
 fn hear_key(event: KeyEvent) {
