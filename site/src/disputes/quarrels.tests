@@ -1,6 +1,6 @@
 // These check the scripts themselves, which the proofs take on trust.
 import ../clerk { Clerk }
-import ../rules/clauses { Clause, Meaning, join_words }
+import ../rules/clauses { Clause, Meaning, join_words, split_words }
 import ../rules/grammar { understand }
 import ../rules/hearing { Hearing }
 import ../rules/honors { Honor }
@@ -53,6 +53,11 @@ test "cut at any word, every speech gets the answer key's ruling, and the key ha
   }
 
   expect key.statements.keys().filter(statement => not sayable.has(statement)) == []
+}
+
+test "a compliment that's a whole sentence counts, though the rival meant to go on" {
+  words = split_words(each("You are my dearest friend after all", "You are my dearest"))
+  expect understand(Quarrel.teapot.dispute().phrasebook(), words) is some(:concedes(_))
 }
 
 test "any presses lead to a verdict, on a transcript of just what was heard" (
