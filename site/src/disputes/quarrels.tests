@@ -6,7 +6,7 @@ import ../rules/hearing { Hearing }
 import ../rules/honors { Honor }
 import ../rules/recipes { Recipe }
 import ../rules/rival { temper }
-import ./rulings { AnswerKey, split_reaction }
+import ./rulings { AnswerKey, split_reaction, unfinished_entries }
 
 fn every_speech(recipe: Recipe) -> List<List<Clause>> {
   var speeches: List<List<Clause>> = [[]]
@@ -53,6 +53,25 @@ test "cut at any word, every speech gets the answer key's ruling, and the key ha
   }
 
   expect key.statements.keys().filter(statement => not sayable.has(statement)) == []
+}
+
+test "every cut that counts for nothing has been read, and found to concede nothing" {
+  var cuts = Set<Text>()
+  for quarrel in Quarrel.all {
+    (dispute, key) = (quarrel.dispute(), AnswerKey(quarrel))
+    phrasebook = dispute.phrasebook()
+    for speech in dispute.recipes().flat_map(every_speech) {
+      words = speech.flat_map(clause => clause.words)
+      for count in 1..=words.size {
+        if understand(phrasebook, words[..count]) is not none { continue }
+        if key.entry_for_unfinished(join_words(words[..count])) is some(entry) { cuts.add(entry) }
+      }
+    }
+  }
+
+  filed = unfinished_entries()
+  expect cuts.keys().filter(entry => not filed.has(entry)) == []
+  expect filed.filter(entry => not cuts.has(entry)) == []
 }
 
 test "a compliment that's a whole sentence counts, though the rival meant to go on" {

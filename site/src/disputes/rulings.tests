@@ -3,6 +3,9 @@
 // rulings/ has every complete statement of each dispute as a whole sentence, under the ruling that
 // a reader would give it. Any other line counts for nothing. When a script changes, read its new
 // sentences aloud and file them by hand, since a key made from the script would check nothing.
+//
+// rulings/unfinished.txt has the lines that count for nothing, so that those get read too. If one
+// is a promise, an admission or a compliment as it stands, make it count or reword its clause.
 import ../rules/clauses { Kind, Meaning, Point }
 import ./quarrels { Quarrel }
 
@@ -10,6 +13,15 @@ const goat_key: Str = embed "rulings/goat.txt"
 const teapot_key: Str = embed "rulings/teapot.txt"
 const bell_key: Str = embed "rulings/bell.txt"
 const moon_key: Str = embed "rulings/moon.txt"
+const unfinished_key: Str = embed "rulings/unfinished.txt"
+
+// A line that stops on one of these concedes nothing new, and needn't be filed.
+const dangling_words = """
+  a an the my your our their its i who what and but or at by for from in of on to with without under
+  over about after as than that if when whenever until since while except am are is was were be
+  being have has had will shall may could did cannot not never always ever truly simply really
+  secretly deliberately hereby very
+  """
 
 pub data AnswerKey { statements: Map<Text, Meaning> }
 
@@ -50,6 +62,23 @@ fn read_heading(heading: Str) -> Meaning {
 
 // The line is one of the rival's, without the mark that ends it.
 pub fn AnswerKey.ruling_on(self, line: Str) -> Meaning? { @statements.get(split_reaction(line).1) }
+
+// How a line that counts for nothing is filed, or none if it needn't be. One that goes on from a
+// statement is filed as just the words that follow, such as "…when the river".
+pub fn AnswerKey.entry_for_unfinished(self, line: Str) -> Text? {
+  words = line.replace(",", "").words().list()
+  last = words[words.size - 1].lower_ascii()
+  if dangling_words.words().list().has(last) { return none }
+
+  match @statements.keys().filter(it => line.starts_with(it)).max_by(it => it.size) {
+    some(statement) => "…" + words[statement.words().list().size..].join(" ")
+    none => words.join(" ")
+  }
+}
+
+pub fn unfinished_entries() -> List<Text> {
+  unfinished_key.lines().filter_map(line => line.strip_prefix("  ").map(entry => copy entry))
+}
 
 pub fn AnswerKey.point_about(self, subject: Str) -> Point {
   for _, ruling in @statements {
