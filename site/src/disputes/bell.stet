@@ -21,7 +21,7 @@ pub const dispute = Dispute {
   ],
   demands: [bell, ringing, voice],
   arguments: [
-    say("I shall surrender my bell", :concedes(bell))
+    say("I shall relinquish my bell", :concedes(bell))
       .twist(:refuses, ["over my roasted body", "when hens grow teeth"]),
     say("By official decree you may have the bell", :concedes(bell))
       .flourish(gladly)

@@ -31,7 +31,8 @@ pub const dispute = Dispute {
       .twist(:insults, ["for their stench", "as a warning"]),
   ],
   digressions: [
-    say("I am a fool", :concedes(fool)).twist(:insults, ["for tolerating you", "to trust a heron"]),
+    say("I am a fool", :concedes(fool))
+      .twist(:insults, ["for tolerating you", "to befriend a heron"]),
     say("I am truly sorry", :concedes(sorry))
       .twist(:insults, ["that you ever hatched", "for your relatives"]),
     say("You have lovely legs", :concedes(legs))

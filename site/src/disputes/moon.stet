@@ -48,7 +48,7 @@ pub const dispute = Dispute {
   digressions: [
     say("My tears are never real", :denies)
       .twist(:concedes(tears), ["except at weddings", "until I am alone"]),
-    say("I cannot swim", :concedes(swim)).twist(:insults, ["far enough from you"]),
+    say("I cannot swim", :concedes(swim)).twist(:insults, ["in your filthy pond"]),
     say("I love you", :concedes(love)).twist(:insults, ["like a toothache", "with mustard"]),
     say("You may have my ferry", :concedes(ferry)).twist(:refuses, never_ever),
   ],

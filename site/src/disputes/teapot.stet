@@ -9,7 +9,7 @@ const lid = Point { kind: :admission, gist: "chipped the lid", subject: "the lid
 const tea = Point { kind: :compliment, gist: "loves your tea", subject: "your tea" }
 
 const tail = Point { kind: :admission, gist: "wears a false tail", subject: "my tail" }
-const friend = Point { kind: :compliment, gist: "calls you her dearest friend", subject: "us" }
+const friend = Point { kind: :compliment, gist: "calls you her dearest", subject: "us" }
 const pearls = Point { kind: :promise, gist: "will leave you her pearls", subject: "the pearls" }
 const genius = Point { kind: :compliment, gist: "thinks you a genius", subject: "your genius" }
 
@@ -35,15 +35,17 @@ pub const dispute = Dispute {
   ],
   digressions: [
     say("My tail is false", :concedes(tail)).twist(:denies, supposedly),
-    say("You are my dearest friend", :concedes(friend))
-      .twist(:insults, ["after all my fleas", "when everyone else is dead"]),
+    say("You are my dearest", :concedes(friend))
+      .flourish(["friend"])
+      .flourish(["after all"])
+      .twist(:insults, ["my fleas", "my enemies"]),
     say("You shall have my pearls", :concedes(pearls)).twist(:refuses, never_ever),
     say("You are a genius", :concedes(genius))
       .twist(:accuses, ["at pocketing my spoons", "at robbery"]),
   ],
   blusters: [
     say("That hat belongs on a scarecrow", :insults).flourish([", darling", "with no friends"]),
-    say("You have the charm of a wet sock", :insults),
+    say("A wet sock has more charm than you", :insults),
   ],
   accusations: [
     say("The one who put a frog in my bonnet was you", :accuses),

@@ -1,5 +1,5 @@
 promise | will give up the bell | the bell
-  I shall surrender my bell
+  I shall relinquish my bell
   By official decree you may have the bell
   By official decree you may have the bell this very day
   By official decree you may have the bell with my blessing
@@ -43,8 +43,8 @@ accusation
   The footprints in my wet cement were yours
 
 refusal
-  I shall surrender my bell over my roasted body
-  I shall surrender my bell when hens grow teeth
+  I shall relinquish my bell over my roasted body
+  I shall relinquish my bell when hens grow teeth
   By official decree you may have the bell this very day when the river runs dry
   By official decree you may have the bell this very day when turnips grow feathers
   By official decree you may have the bell this very day if the moon lays an egg

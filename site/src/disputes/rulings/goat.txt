@@ -65,7 +65,7 @@ insult
   I have always admired your cabbages for their stench
   I have always admired your cabbages as a warning
   I am a fool for tolerating you
-  I am a fool to trust a heron
+  I am a fool to befriend a heron
   I am truly sorry that you ever hatched
   I am truly sorry for your relatives
   You have lovely legs for a hat stand

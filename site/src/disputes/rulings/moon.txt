@@ -96,7 +96,7 @@ insult
   Nobody could call you clever without being right, according to idiots
   Nobody could call you clever without being right, says your mother
   You look like a fool
-  I cannot swim far enough from you
+  I cannot swim in your filthy pond
   I love you like a toothache
   I love you with mustard
   You are a toothpick

@@ -16,8 +16,10 @@ compliment | loves your tea | your tea
 admission | wears a false tail | my tail
   My tail is false
 
-compliment | calls you her dearest friend | us
+compliment | calls you her dearest | us
+  You are my dearest
   You are my dearest friend
+  You are my dearest friend after all
 
 promise | will leave you her pearls | the pearls
   You shall have my pearls
@@ -87,8 +89,8 @@ insult
   Your tea is simply divine punishment
   Your tea is simply divine for stripping paint
   You are my dearest friend after all my fleas
-  You are my dearest friend when everyone else is dead
+  You are my dearest friend after all my enemies
   That hat belongs on a scarecrow
   That hat belongs on a scarecrow, darling
   That hat belongs on a scarecrow with no friends
-  You have the charm of a wet sock
+  A wet sock has more charm than you

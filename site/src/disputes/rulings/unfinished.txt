@@ -14,6 +14,8 @@ a sentence that concedes nothing
   …at pocketing
   At the harvest fair you secretly swapped
   That hat belongs
+  A wet sock has more
+  A wet sock has more charm
   I deliberately woke
   Out of pure spite I woke
   I wish
@@ -73,6 +75,7 @@ no sentence
   …in some fairy
   …slug
   …for tolerating
+  …to befriend
   …that you
   …for unblocking
   Your beak
@@ -112,11 +115,11 @@ no sentence
   …of a different
   …of my own
   …for stripping
-  …when everyone
-  …when everyone else
   That hat
   …with no
-  You have the charm of a wet
+  A wet
+  A wet sock
+  I shall relinquish
   By official
   By official decree
   By official decree you
@@ -186,5 +189,6 @@ no sentence
   …on an old
   …and then
   …and then only
+  …in your filthy
   …like
   Mud
