@@ -31,6 +31,7 @@ fn hear_line(tab: BrowserTab, clerk: Clerk, style: Style) -> Text {
   while is_rival_speaking(tab) {
     expect caption(tab).starts_with(words) and caption(tab) != words
     expect tab.texts(css(".bench, .swallowed, .retort")) == [""]
+    expect tab.count(css(".player .listening")) == 1
     words = caption(tab)
     tab.press(if style.presses_at(clerk, words) { "space" } else { "n" })
   }
@@ -63,6 +64,13 @@ fn is_whole_speech(clerk: Clerk, line: Str, swallowed: [Text]) -> Bool {
   clerk.key.statements.keys().any(it => it.replace(",", "") == split_reaction(speech).1)
 }
 
+// The heron's pose and the rival's, as they take a line that has just ended.
+fn poses_after(entry: Entry) -> (Str, Str) {
+  if entry.ruling is some(:concedes(_)) { return ("proud", "aghast") }
+  if entry.ruling is some(:accuses | :retracts(_)) { return ("slumped", "proud") }
+  if entry.text.ends_with("—") { ("talking", "choked") } else { ("listening", "proud") }
+}
+
 fn check_court(tab: BrowserTab, clerk: Clerk, rival: Str) {
   latest = clerk.entries[clerk.entries.size - 1]
   held = clerk.demands.filter(point => clerk.standing.has(point))
@@ -74,6 +82,9 @@ fn check_court(tab: BrowserTab, clerk: Clerk, rival: Str) {
   expect (tab.count(css(".prize.won")) == 1) == held.has(clerk.demands[0])
   expect ["oil", "temper", "marks"].map(gauge => tab.count(css(".{gauge} .lit")))
     == [clerk.oil, clerk.temper, clerk.accusations().size]
+
+  (heron_pose, rival_pose) = poses_after(latest)
+  expect tab.count(css(".player .{heron_pose}, .rival .{rival_pose}")) == 2
 }
 
 // Returns the heron's line as the cloth last showed it. Her final one gives way to the verdict
@@ -134,6 +145,8 @@ fn check_reasons(tab: BrowserTab, clerk: Clerk, rival: Str) {
 }
 
 fn check_decree(tab: BrowserTab, outcome: Outcome, rival: Str) {
+  (winner, loser) = if outcome is :won { ("player", "rival") } else { ("rival", "player") }
+  expect tab.count(css(".{winner} .proud, .{loser} .slumped")) == 2
   expect tab.texts(css(".decree, .pronouncement")) == match outcome {
     :won => [
       "The judge finds for you!",
