@@ -23,6 +23,7 @@ pub fn findings_of(record: Record, demands: [Point]) -> List<Finding> {
 
   // Nor is anything said twice.
   claim result.size == demands.size + record.keepsakes(demands).size + record.black_marks()
+  claim never panics
 
   var found = (demands + record.keepsakes(demands)).map(point => finding_on(point, record))
   for line, meaning in record.meanings {

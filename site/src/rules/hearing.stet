@@ -88,6 +88,7 @@ pub fn Hearing.advance(edit self) {
   }
 
   claim @dispute == old @dispute
+  claim never panics
 
   if @outcome is not none { return }
   if @spoken < @speech.size { @spoken += 1 } else { @end_turn() }
@@ -108,6 +109,8 @@ pub fn Hearing.interrupt(edit self) {
   } else {
     identical(self, old self)
   }
+
+  claim never panics
 
   if @can_interrupt() { @end_turn() }
 }

@@ -30,6 +30,7 @@ pub fn Honor.is_earned(self, dispute: Dispute, lines: [Line]) -> Bool {
 pub fn stars_earned(dispute: Dispute, lines: [Line]) -> Int {
   // Every winner gets a star, and nobody else does.
   claim if dispute.outcome(lines) is some(:won) { 1 <= result <= 3 } else { result == 0 }
+  claim never panics
 
   Honor.all.count(honor => honor.is_earned(dispute, lines))
 }
