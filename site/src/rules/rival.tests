@@ -56,6 +56,18 @@ test "the rival doesn't make the same digression twice" (remark: Text) {
   expect not reply(goat.dispute, [cut("I am a fool for")], remark).contains("I am a fool")
 }
 
+fn replies_to(said: [Line]) -> Set<Text> {
+  Set.of(List.filled_by(300, shake => reply(goat.dispute, said, "{shake}")))
+}
+
+test "the rival may choose any of the speeches that fit" {
+  // There are two prefaces, and two ways to offer the goat, each with five twists.
+  expect replies_to([]).size == 2 * 2 * 5
+
+  // There are three prefaces, and four digressions with eleven twists among them.
+  expect replies_to([cut("You shall")]).size == 3 * 11
+}
+
 test "interruptions heat the rival, and finishing cools" {
   (hot, cool) = (cut("I"), finished("I"))
   expect temper([hot, hot, hot]) == 3
