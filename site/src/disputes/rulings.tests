@@ -1,8 +1,8 @@
 // An answer key for the tests, which owes nothing to the grammar or the scripts' clauses.
 //
-// rulings/ has every complete statement of each dispute as a whole sentence, under the ruling that
-// a reader would give it. Any other line counts for nothing. When a script changes, read its new
-// sentences aloud and file them by hand, since a key made from the script would check nothing.
+// rulings/ has every statement that counts in each dispute as a whole sentence, under the ruling
+// that a reader would give it. When a script changes, read its new sentences aloud and file them by
+// hand, since a key made from the script would check nothing.
 //
 // rulings/unfinished.txt has the lines that count for nothing, so that those get read too. If one
 // is a promise, an admission or a compliment as it stands, make it count or reword its clause.
