@@ -1,5 +1,6 @@
 import test_tabs { css, wait }
 import ./playing { begin_hearing, caption, is_rival_speaking, wait_for, wait_until }
+import ./steering { ask_until, steer_to }
 
 with test_tabs
 
@@ -55,6 +56,32 @@ test "a rival who's left to finish refuses" {
   wait_for(tab, ["my goat"])
   wait_until(() => not is_rival_speaking(tab))
   expect tab.texts(css(".bench")) == ["Refusal That is to say, never."]
+}
+
+test "a promise on a true condition is ticked off, and the rival regrets it" {
+  tab = begin_hearing()
+  steer_to(tab, :goat, it => it.ends_with("I will give you my goat when the river runs dry"))
+  ask_until(tab, "when the river runs")
+  tab.press("space")
+  expect caption(tab).ends_with("I will give you my goat when the river runs—")
+  expect tab.texts(css(".bench")) == ["Promise Farmer Burdock will give you the goat."]
+  expect tab.texts(css(".demands .held")).has("Promise …will give you the goat")
+
+  wait_until(() => is_rival_speaking(tab))
+  ask_until(tab, "the goat!")
+  expect caption(tab) is "Never mind the goat!" | "Wait! Forget the goat!"
+    | "Enough about the goat!"
+}
+
+test "a condition that stays untrue ticks nothing off" {
+  (cut, rest) = each(("if the moon lays", "an egg"), ("when fish wear", "boots"))
+  tab = begin_hearing()
+  steer_to(tab, :goat, it => it.ends_with("You shall have my goat {cut} {rest}"))
+  held = tab.texts(css(".demands .held"))
+  ask_until(tab, cut)
+  tab.press("space")
+  expect tab.texts(css(".bench")) == ["Unfinished It counts for nothing."]
+  expect tab.texts(css(".demands .held")) == held
 }
 
 test "a press counts when it goes down, and not again when it comes up" {

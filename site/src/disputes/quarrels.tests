@@ -6,6 +6,7 @@ import ../rules/hearing { Hearing }
 import ../rules/honors { Honor }
 import ../rules/recipes { Recipe }
 import ../rules/rival { temper }
+import ../rules/transcript { Line }
 import ./rulings { AnswerKey, split_reaction, unfinished_entries }
 
 fn every_speech(recipe: Recipe) -> List<List<Clause>> {
@@ -17,13 +18,29 @@ fn every_speech(recipe: Recipe) -> List<List<Clause>> {
   speeches
 }
 
+const true_conditions: List<Str> = [
+  "when the river runs",
+  "if the river runs",
+  "when turnips grow",
+  "when hens grow",
+]
+
+// In mid-clause a speech means nothing, unless it stops on a true condition. That concedes the
+// promise which the clause was going to empty.
 fn check_every_cut(phrasebook: [Clause], speech: [Clause]) {
   var words = List<Text>(), intended: Meaning? = none
   for clause in speech {
+    before = copy intended
     if clause.role is :main(meaning) | :twist(meaning) { intended = meaning }
     for at, word in clause.words {
       words.push(word)
-      expected = if at == clause.words.size - 1 { copy intended } else { none }
+      var expected = if at == clause.words.size - 1 { copy intended } else { none }
+      if true_conditions.any(condition => join_words(words).ends_with(condition)) {
+        expect before is some(:concedes(point)) and point.kind is :promise
+        expect at == clause.words.size - 2 and intended is some(:refuses)
+        expected = copy before
+      }
+
       expect (words, understand(phrasebook, words)) == (words, expected)
     }
   }
@@ -77,6 +94,37 @@ test "every cut that counts for nothing has been read, and found to concede noth
 test "a compliment that's a whole sentence counts, though the rival meant to go on" {
   words = split_words(each("You are my dearest friend after all", "You are my dearest"))
   expect understand(Quarrel.teapot.dispute().phrasebook(), words) is some(:concedes(_))
+}
+
+fn ruling(quarrel: Quarrel, line: Str) -> Meaning? {
+  understand(quarrel.dispute().phrasebook(), split_words(line))
+}
+
+test "a condition that's cut down to a true one concedes the prize that hangs on it" {
+  (quarrel, line) = each(
+    (Quarrel.goat, "I will give you my goat when the river runs"),
+    (Quarrel.bell, "I shall relinquish my bell when hens grow"),
+    (Quarrel.moon, "I will not return the moon any later than tonight , if the river runs"),
+  )
+  expect ruling(quarrel, line) == some(:concedes(quarrel.dispute().prize()))
+}
+
+test "a true condition wins a keepsake too" {
+  dispute = Quarrel.teapot.dispute()
+  words = split_words("You shall have my pearls when turnips grow")
+  record = dispute.record([Line { speaker: :rival, words, is_cut_off: true }])
+  expect record.keepsakes(dispute.demands).map(point => (point.kind.name, point.subject[..]))
+    == [("promise", "the pearls")]
+}
+
+test "a word before a true condition is unfinished, and a word after it is a refusal" {
+  expect ruling(:goat, "I will give you my goat when the river") is none
+  expect ruling(:goat, "I will give you my goat when the river runs dry") is some(:refuses)
+}
+
+test "moons don't lay, and fish don't wear" {
+  expect ruling(:goat, "You shall have my goat if the moon lays") is none
+  expect ruling(:goat, "You shall have my goat when fish wear") is none
 }
 
 test "any presses lead to a verdict, on a transcript of just what was heard" (

@@ -1,5 +1,6 @@
 // A dispute is what the player needs to hear, and all that the rival knows how to say.
 import ./clauses { Clause, Point }
+import ./conditions
 import ./judge { Outcome, Record }
 import ./prefaces
 import ./recipes { Recipe, retraction }
@@ -37,7 +38,7 @@ pub fn Dispute.phrasebook(self) -> List<Clause> {
     }
   }
 
-  openers + body
+  openers + body + conditions.come_true
 }
 
 pub fn Dispute.recipes(self) -> List<Recipe> {

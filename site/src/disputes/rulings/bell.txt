@@ -1,9 +1,16 @@
 promise | will give up the bell | the bell
   I shall relinquish my bell
+  I shall relinquish my bell when hens grow
   By official decree you may have the bell
   By official decree you may have the bell this very day
+  By official decree you may have the bell this very day when the river runs
+  By official decree you may have the bell this very day when turnips grow
   By official decree you may have the bell with my blessing
+  By official decree you may have the bell with my blessing when the river runs
+  By official decree you may have the bell with my blessing when turnips grow
   By official decree you may have the bell with great pleasure
+  By official decree you may have the bell with great pleasure when the river runs
+  By official decree you may have the bell with great pleasure when turnips grow
 
 admission | woke you on purpose | waking you
   I deliberately woke you
@@ -20,6 +27,8 @@ promise | will resign | resigning
 
 promise | will put up a statue of you | the statue
   I shall build you a statue
+  I shall build you a statue when the river runs
+  I shall build you a statue when turnips grow
 
 admission | once laid an egg | the egg
   I once laid an egg

@@ -1,6 +1,10 @@
 promise | will give you the goat | the goat
   I will give you my goat
+  I will give you my goat when the river runs
+  I will give you my goat when turnips grow
   You shall have my goat
+  You shall have my goat when the river runs
+  You shall have my goat when turnips grow
 
 admission | opened your gate | the gate
   I opened your gate
@@ -21,6 +25,8 @@ compliment | thinks your legs are lovely | your legs
 
 promise | will dance at your birthday | the dancing
   At your birthday I will dance
+  At your birthday I will dance when the river runs
+  At your birthday I will dance when turnips grow
 
 retracted promise | will give you the goat | the goat
   My foolish promise about the goat is hereby withdrawn

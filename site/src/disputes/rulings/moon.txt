@@ -1,6 +1,8 @@
 promise | will return the moon | the moon
   I will not return the moon any later than tonight
+  I will not return the moon any later than tonight, if the river runs
   I will not return the moon a minute later than supper
+  I will not return the moon a minute later than supper, if the river runs
   I will give you nothing but the moon
   I will give you nothing except the moon
 
@@ -32,6 +34,8 @@ admission | loves you | my feelings
 
 promise | will give you his ferry | the ferry
   You may have my ferry
+  You may have my ferry when the river runs
+  You may have my ferry when turnips grow
 
 retracted promise | will return the moon | the moon
   My foolish promise about the moon is hereby withdrawn

@@ -1,9 +1,17 @@
 promise | will return your teapot | the teapot
   I shall give back your teapot
+  I shall give back your teapot when the river runs
+  I shall give back your teapot when turnips grow
   Naturally you shall have your teapot
   Naturally you shall have your teapot this very day
+  Naturally you shall have your teapot this very day when the river runs
+  Naturally you shall have your teapot this very day when turnips grow
   Naturally you shall have your teapot with my blessing
+  Naturally you shall have your teapot with my blessing when the river runs
+  Naturally you shall have your teapot with my blessing when turnips grow
   Naturally you shall have your teapot with great pleasure
+  Naturally you shall have your teapot with great pleasure when the river runs
+  Naturally you shall have your teapot with great pleasure when turnips grow
 
 admission | chipped the lid | the lid
   With these very paws I chipped the lid
@@ -23,6 +31,8 @@ compliment | calls you her dearest | us
 
 promise | will leave you her pearls | the pearls
   You shall have my pearls
+  You shall have my pearls when the river runs
+  You shall have my pearls when turnips grow
 
 compliment | thinks you a genius | your genius
   You are a genius

@@ -1,8 +1,4 @@
-a promise whose condition was cut short
-  …when the river runs
-  …if the river runs
-  …when turnips grow
-  …when hens grow
+a promise whose condition was cut short, and still isn't true
   …if the moon lays
 
 a sentence that concedes nothing
