@@ -16,6 +16,14 @@ pub fn caption(tab: BrowserTab) -> Text { tab.texts(css(".said")).join("") }
 
 pub fn is_rival_speaking(tab: BrowserTab) -> Bool { tab.count(css(".rival .talking")) == 1 }
 
+// Whose side of the stage the prize is on. A screen reader has to be told the same.
+pub fn is_prize_with_heron(tab: BrowserTab) -> Bool {
+  is_won = tab.count(css(".prize.won")) == 1
+  description = tab.name_of(css(".cloth > svg"))
+  expect description.ends_with(if is_won { "is beside you." } else { "is beside your rival." })
+  is_won
+}
+
 pub fn wait_until(is_done: fn() -> Bool) {
   for _ in 0..2000 {
     if is_done() { return }

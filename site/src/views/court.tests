@@ -4,7 +4,9 @@ import test_tabs { BrowserTab, css }
 import ../clerk { Clerk, Entry }
 import ../disputes/quarrels { Quarrel }
 import ../disputes/rulings { split_reaction }
-import ../playing { begin_quarrel, caption, is_over, is_rival_speaking, wait_until }
+import ../playing {
+  begin_quarrel, caption, is_over, is_prize_with_heron, is_rival_speaking, wait_until,
+}
 import ../rules/clauses { Point }
 import ../rules/judge { Outcome }
 
@@ -79,7 +81,7 @@ fn check_court(tab: BrowserTab, clerk: Clerk, rival: Str) {
   expect tab.texts(css(".bench")) == [printed_ruling(latest, rival)]
   expect tab.texts(css(".demands .held")) == held.map(point => "{heading(point)} …{point.gist}")
   expect tab.texts(css(".keepsakes li")) == clerk.keepsakes().map(point => "…{point.gist}")
-  expect (tab.count(css(".prize.won")) == 1) == held.has(clerk.demands[0])
+  expect is_prize_with_heron(tab) == held.has(clerk.demands[0])
   expect ["oil", "temper", "marks"].map(gauge => tab.count(css(".{gauge} .lit")))
     == [clerk.oil, clerk.temper, clerk.accusations().size]
 
@@ -147,6 +149,7 @@ fn check_reasons(tab: BrowserTab, clerk: Clerk, rival: Str) {
 fn check_decree(tab: BrowserTab, outcome: Outcome, rival: Str) {
   (winner, loser) = if outcome is :won { ("player", "rival") } else { ("rival", "player") }
   expect tab.count(css(".{winner} .proud, .{loser} .slumped")) == 2
+  expect is_prize_with_heron(tab) == (outcome is :won)
   expect tab.texts(css(".decree, .pronouncement")) == match outcome {
     :won => [
       "The judge finds for you!",

@@ -20,7 +20,7 @@ pub view Verdict(hearing: Hearing, outcome: Outcome) {
   scene = Scene {
     player: if is_won { :proud } else { :slumped },
     rival: if is_won { :slumped } else { :proud },
-    is_prize_won: record.holds(hearing.dispute.prize()),
+    is_prize_won: is_won,
   }
 
   <main class="verdict">

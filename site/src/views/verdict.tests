@@ -1,5 +1,7 @@
 import test_tabs { css, open_tab }
-import ../playing { begin_hearing, goat_cues, is_over, play }
+import ../playing {
+  begin_hearing, caption, goat_cues, is_over, is_prize_with_heron, play, wait_for, wait_until,
+}
 
 with test_tabs
 
@@ -27,6 +29,30 @@ test "a verdict against the player says what was never heard" {
     "I heard no admission about the gate.",
     "I heard no compliment about the cabbages.",
   ]
+}
+
+test "a loser has the promised goat until the verdict, which still cites the promise" {
+  tab = begin_hearing()
+  wait_for(tab, ["my goat"])
+  tab.press("space")
+  promise = caption(tab)
+  wait_until(() => {
+    if is_over(tab) { return true }
+    expect is_prize_with_heron(tab)
+    false
+  })
+
+  expect tab.count(css(".by-rival")) == 10
+  expect tab.texts(css(".decree")) == ["The judge finds for Farmer Burdock."]
+  expect not is_prize_with_heron(tab)
+  expect tab.texts(css(".findings .upheld b")) == ["Farmer Burdock will give you the goat."]
+  expect tab.texts(css(".findings .upheld p")) == ["Line 2: {promise}"]
+}
+
+test "a winner keeps the goat" {
+  tab = begin_hearing()
+  _ = play(tab, goat_cues)
+  expect is_prize_with_heron(tab)
 }
 
 test "the transcript can be copied" {
