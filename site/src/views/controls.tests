@@ -96,6 +96,26 @@ test "Enter works the button" {
   expect caption(tab).ends_with("my goat—")
 }
 
+test "a touch on the stage counts as it goes down, and only once if it becomes a swipe" {
+  tab = begin_hearing()
+  wait_for(tab, ["my goat"])
+  tab.finger_down(css(".theatre"), 200.0, 300.0)
+  expect caption(tab).ends_with("my goat—")
+  wait_until(() => is_rival_speaking(tab))
+  tab.finger_move(css(".theatre"), 200.0, 100.0)
+  tab.finger_up()
+  expect is_rival_speaking(tab) and tab.count(css(".demands .held")) == 1
+}
+
+test "a reload loses the hearing" {
+  tab = begin_hearing()
+  wait_for(tab, ["my goat"])
+  tab.press("space")
+  tab.reload()
+  tab.click("Begin the hearing")
+  expect tab.count(css(".demands .held")) == 0 and tab.count(css(".oil .lit")) == 10
+}
+
 test "random clicks break nothing" { begin_hearing().run_random_steps(60) }
 
 test "a hearing plays with sound, and muting is remembered" {
