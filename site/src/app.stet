@@ -1,6 +1,7 @@
 import icons { Icon }
 import widgets/shortcuts
 import ./game
+import ./instrument { Instrument, Oscillators }
 import ./rules/pacing { Pace }
 import ./saved
 import ./sound
@@ -8,6 +9,8 @@ import ./views/controls { Recess }
 import ./views/court { Court }
 import ./views/playbill { Playbill }
 import ./views/verdict { Verdict }
+
+with Instrument = Oscillators {}
 
 var listener = shortcuts.Listener()
 

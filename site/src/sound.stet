@@ -1,6 +1,6 @@
-// The puppets' voices and the judge's gong, made from plain oscillators.
-import browser
+// The puppets' voices and the judge's gong.
 import ./disputes/quarrels { Quarrel }
+import ./instrument { Instrument }
 import ./rules/clauses { Meaning }
 import ./rules/hearing { Hearing }
 import ./saved
@@ -10,8 +10,6 @@ const clapper_pitch = 1250.0
 
 // Voices keep to a pentatonic scale, so that any sentence makes a tune.
 const scale = [1.0, 1.125, 1.25, 1.5, 1.667]
-
-var audio: AudioContext? = none
 
 table rival_pitch(quarrel: Quarrel) -> F64 {
   :goat   => 165.0
@@ -23,7 +21,7 @@ table rival_pitch(quarrel: Quarrel) -> F64 {
 // A browser allows sound only after a click or a key press, so call this from a handler.
 pub fn tune_up() {
   if saved.is_muted { return }
-  if @audio is none and window.supports("AudioContext") { @audio = AudioContext() }
+  Instrument.tune_up()
 }
 
 pub fn toggle_mute() {
@@ -51,16 +49,5 @@ table fanfare(meaning: Meaning?) -> List<F64> {
 
 fn play(pitches: [F64], seconds: F64) {
   if saved.is_muted { return }
-  context = @audio else return
-  for position, pitch in pitches {
-    start = context.current_time + F64(position) * 0.09
-    tone = OscillatorNode(context, frequency: pitch, type: :triangle)
-    volume = GainNode(context, gain: 0.0)
-    volume.gain.set_value_at_time(0.14, start)
-    volume.gain.exponential_ramp_to_value_at_time(0.001, start + seconds)
-    tone.connect(volume)
-    volume.connect(context.destination)
-    tone.start(start)
-    tone.stop(start + seconds)
-  }
+  for position, pitch in pitches { Instrument.strike(pitch, seconds, F64(position) * 0.09) }
 }
