@@ -56,6 +56,20 @@ test "a muted page plays nothing for a word, a cut or a concession, until it's u
   expect notes_for(tab, "n").size == 1
 }
 
+test "muting in the middle of a fanfare leaves out the rest of its notes" {
+  tab = begin_aloud(:goat)
+  wait_until(() => is_rival_speaking(tab))
+  ask_until(tab, "my goat")
+  notes = notes_during(() => {
+    tab.press("space")
+    wait(130ms)
+    tab.click("Mute")
+    wait(1s)
+  })
+
+  expect notes == clapper + rising_fanfare[..2]
+}
+
 test "a finished refusal has no fanfare, and a concession after it has the rising one" {
   tab = begin_aloud(:goat)
   wait_until(() => is_rival_speaking(tab))
