@@ -13,7 +13,9 @@ pub data Oscillators {}
 
 pub Oscillators is Instrument {
   fn tune_up(self) {
-    if instrument.audio is none and window.supports("AudioContext") { instrument.audio = AudioContext() }
+    if instrument.audio is none and window.supports("AudioContext") {
+      instrument.audio = AudioContext()
+    }
   }
 
   fn strike(self, pitch: F64, seconds: F64, delay: F64) {
