@@ -12,8 +12,8 @@ import ./views/verdict { Verdict }
 
 with Instrument = Oscillators {}
 
-// No note starts on a muted page, and none is booked for later, when the page might be muted.
-claim before Instrument.strike(_, _, delay) { not saved.is_muted and delay == 0.0 }
+// No note starts on a muted page.
+claim before Instrument.strike(_, _) { not saved.is_muted }
 
 var listener = shortcuts.Listener()
 

@@ -4,7 +4,9 @@ import browser
 pub port Instrument {
   // A browser allows sound only after a click or a key press, so call this from a handler.
   tune_up()
-  strike(pitch: F64, seconds: F64, delay: F64)
+
+  // The note starts at once. One that was booked for later might start on a muted page.
+  strike(pitch: F64, seconds: F64)
 }
 
 var audio: AudioContext? = none
@@ -18,9 +20,9 @@ pub Oscillators is Instrument {
     }
   }
 
-  fn strike(self, pitch: F64, seconds: F64, delay: F64) {
+  fn strike(self, pitch: F64, seconds: F64) {
     context = instrument.audio else return
-    start = context.current_time + delay
+    start = context.current_time
     tone = OscillatorNode(context, frequency: pitch, type: :triangle)
     volume = GainNode(context, gain: 0.0)
     volume.gain.set_value_at_time(0.14, start)

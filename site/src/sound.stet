@@ -47,7 +47,12 @@ table fanfare(meaning: Meaning?) -> List<F64> {
   _                                    => []
 }
 
-fn play(pitches: [F64], seconds: F64) {
-  if saved.is_muted { return }
-  for position, pitch in pitches { Instrument.strike(pitch, seconds, F64(position) * 0.09) }
+action play(pitches: List<F64>, seconds: F64) {
+  overlap if running
+
+  for pitch in pitches {
+    if saved.is_muted { return }
+    Instrument.strike(pitch, seconds)
+    await sleep(90ms)
+  }
 }

@@ -8,7 +8,7 @@ type Mime {}
 
 Mime is Instrument {
   fn tune_up(self) {}
-  fn strike(self, _pitch: F64, _seconds: F64, _delay: F64) {}
+  fn strike(self, _pitch: F64, _seconds: F64) {}
 }
 
 with test_tabs, Instrument = Mime {}
