@@ -1,11 +1,21 @@
 // A hearing on a phone, which is measured in Chromium.
-import test_tabs { BrowserTab, css, open_blank_tab }
+import test_tabs { BoundingBox, BrowserTab, css, open_blank_tab, wait }
 import ../disputes/quarrels { Quarrel }
-import ../playing { is_rival_speaking, wait_until }
+import ../disputes/rulings { AnswerKey, split_reaction }
+import ../playing { caption, is_over, is_rival_speaking, wait_until }
+import ../rules/clauses { join_words }
+import ../steering { steer_to }
 
 with test_tabs
 
 data Screen { width: Int, height: Int }
+
+const phones = [
+  Screen { width: 844, height: 390 },
+  Screen { width: 667, height: 375 },
+  Screen { width: 390, height: 700 },
+  Screen { width: 360, height: 640 },
+]
 
 fn begin_on_phone(quarrel: Quarrel, screen: Screen) -> BrowserTab {
   tab = open_blank_tab()
@@ -26,5 +36,146 @@ test "Next word and the black marks can be seen on a phone, without a swipe that
   for target in ["Next word", css(".marks .pips")] {
     box = tab.bounding_box(target)
     expect box.y >= 0.0 and box.y + box.height <= F64(screen.height)
+  }
+}
+
+fn contains(outer: BoundingBox, inner: BoundingBox) -> Bool {
+  outer.x <= inner.x
+    and outer.y <= inner.y
+    and inner.x + inner.width <= outer.x + outer.width
+    and inner.y + inner.height <= outer.y + outer.height
+}
+
+// The box around all that a selector matches.
+fn extent(tab: BrowserTab, selector: Str) -> BoundingBox {
+  boxes = tab.bounding_boxes(css(selector))
+  var (left, top, right, bottom) = (boxes[0].x, boxes[0].y, boxes[0].x, boxes[0].y)
+  for box in boxes {
+    (left, top) = (min(left, box.x), min(top, box.y))
+    (right, bottom) = (max(right, box.x + box.width), max(bottom, box.y + box.height))
+  }
+
+  BoundingBox { x: left, y: top, width: right - left, height: bottom - top }
+}
+
+// A puppet's rods run off the bottom of the cloth on purpose.
+fn puppet(tab: BrowserTab, side: Str) -> BoundingBox {
+  extent(tab, ".{side} .puppet :not(g, .rod)")
+}
+
+// Everything that a player needs is wholly in the window, inside whatever would clip it, big enough
+// to use, and clear of all the rest.
+fn check_fit(tab: BrowserTab, screen: Screen) {
+  window = BoundingBox { x: 0.0, y: 0.0, width: F64(screen.width), height: F64(screen.height) }
+  var parts = List<(Text, BoundingBox, BoundingBox)>()
+
+  cloth = tab.bounding_box(css(".cloth"))
+  for words in [".said .word, .ending, .swallowed s", ".bench .ruling", ".retort .word"] {
+    if tab.count(css(words)) > 0 { parts.push((words, extent(tab, words), cloth)) }
+  }
+
+  for side in ["player", "rival"] {
+    box = puppet(tab, side)
+    expect box.height >= 80.0
+    parts.push((side, box, cloth))
+  }
+
+  for box in tab.bounding_boxes(css("button, select")) {
+    expect box.height >= 44.0
+    parts.push(("a control", box, window))
+  }
+
+  slate = tab.bounding_box(css("aside"))
+  for box in tab.bounding_boxes(css(".demands li, :is(.oil, .marks) :is(dt, .pips)")) {
+    parts.push(("a demand or a gauge", box, slate))
+  }
+
+  var faults = List<Text>()
+  for at, (name, box, frame) in parts {
+    if not contains(window, box) or not contains(frame, box) { faults.push("{name} is cut off") }
+    for (other, other_box, _) in parts[..at] {
+      if box.overlaps(other_box) { faults.push("{name} covers {other}") }
+    }
+  }
+
+  expect (screen, faults) == (screen, [])
+}
+
+fn hear_heron(tab: BrowserTab, screen: Screen) {
+  wait_until(() => {
+    if is_rival_speaking(tab) or is_over(tab) { return true }
+    check_fit(tab, screen)
+    false
+  })
+}
+
+test "a whole hearing is played on a phone by touch, with everything in sight after every word" {
+  set_time_limit(5m)
+  screen = each(phones)
+  tab = begin_on_phone(:moon, screen)
+  key = AnswerKey(:moon)
+  buttons = tab.bounding_box("Next word")
+  hear_heron(tab, screen)
+  while not is_over(tab) {
+    while is_rival_speaking(tab) {
+      check_fit(tab, screen)
+      is_cue = key.ruling_on(caption(tab)) is some(:concedes(_))
+        or ["My foolish", "What I", "My kind"].has(split_reaction(caption(tab)).1)
+      tab.tap(if is_cue { "Interrupt!" } else { "Next word" })
+    }
+
+    expect tab.bounding_box("Next word") == buttons
+    hear_heron(tab, screen)
+  }
+
+  expect tab.texts(css(".honors .earned")) == ["Win the dispute", "Win with two keepsakes"]
+  expect tab.count(css(".findings b", text: "You stand accused.")) == 1
+}
+
+table longest_speech(quarrel: Quarrel) -> Str {
+  :goat   => "Enough about my foolishness! The one who opened your gate was me in your feverish dreams"
+  :teapot => "Enough about your genius! Naturally you shall have your teapot with great pleasure after the mountain takes a bow"
+  :bell   => "Enough about your voice! By official decree you may have the bell with great pleasure after the mountain takes a bow"
+  :moon   => "Enough about my swimming! I will not return the moon a minute later than supper, provided that fish wear boots"
+}
+
+test "no dispute can build a longer speech than those that are tried on a phone" {
+  quarrel = each(Quarrel.all)
+  longest = Quarrel.all.map(it => longest_speech(it).size).max() else never
+  for preface in quarrel.dispute().phrasebook().filter(clause => clause.role is :preface) {
+    for statement, _ in AnswerKey(quarrel).statements {
+      expect "{join_words(preface.words)} {statement}".size <= longest
+    }
+  }
+}
+
+test "a dispute's longest speech fits each phone, with its ruling and the heron's answer" {
+  set_time_limit(5m)
+  (quarrel, is_cut) = (each(Quarrel.all), each(false, true))
+  key = AnswerKey(quarrel)
+  tab = begin_on_phone(quarrel, phones[0])
+  steer_to(tab, quarrel, speech => speech == longest_speech(quarrel))
+  while is_rival_speaking(tab) {
+    tab.press(
+      if is_cut and key.ruling_on(caption(tab)) is some(:concedes(_)) { "space" } else { "n" }
+    )
+  }
+
+  wait_until(() => tab.texts(css(".retort")).join("").ends_with("."))
+  for screen in phones {
+    tab.resize(screen.width, screen.height)
+    check_fit(tab, screen)
+
+    // A line of 16-pixel type is 18 pixels high.
+    expect tab.bounding_boxes(css(".said .word, .swallowed s")).all(box => box.height >= 18.0)
+  }
+}
+
+test "the pace's name has as much room on a phone as in a large window" {
+  tab = begin_on_phone(:moon, Screen { width: 1600, height: 900 })
+  whole_width = tab.bounding_box("Pace").width
+  for screen in phones {
+    tab.resize(screen.width, screen.height)
+    expect (screen, tab.bounding_box("Pace").width) == (screen, whole_width)
   }
 }
