@@ -4,22 +4,34 @@ import random
 import test_tabs { BrowserTab, css }
 import ./disputes/quarrels { Quarrel }
 import ./playing { caption, is_rival_speaking, wait_until }
-import ./rules/clauses { join_words }
+import ./rules/clauses { Clause, join_words }
+import ./rules/grammar { understand }
 import ./rules/hearing { Hearing }
 import ./rules/rival { next_speech }
 
+fn first_concession(phrasebook: [Clause], speech: [Text]) -> Int? {
+  for count in 1..=speech.size {
+    if understand(phrasebook, speech[..count]) is some(:concedes(_)) { return count }
+  }
+
+  none
+}
+
 // Returns how many words to allow in each of the speeches before one that's wanted.
 fn rehearse(opening: Hearing, is_wanted: fn(Str) -> Bool) -> List<Int> {
+  phrasebook = opening.dispute.phrasebook()
   var rng = random.new(1)
-  for _ in 0..5000 {
+  for _ in 0..20_000 {
     var hearing = copy opening, cuts = List<Int>()
-    while cuts.size < 5 {
+    loop {
       while hearing.speaker == :player and hearing.outcome is none { hearing.advance() }
       if hearing.outcome is not none { break }
       speech = next_speech(hearing.dispute, hearing.transcript)
       if is_wanted(join_words(speech)) { return cuts }
 
-      count = 1 + rng.below(speech.size)
+      // Cuts at random seldom land on a concession, so half of them aim for one.
+      var count = 1 + rng.below(speech.size)
+      if rng.below(2) == 0 { count = first_concession(phrasebook, speech) else count }
       for _ in 0..count { hearing.advance() }
       hearing.interrupt()
       cuts.push(count)

@@ -102,9 +102,12 @@ fn check_fit(tab: BrowserTab, screen: Screen) {
 }
 
 fn hear_heron(tab: BrowserTab, screen: Screen) {
+  var checked: Text? = none
   wait_until(() => {
     if is_rival_speaking(tab) or is_over(tab) { return true }
-    check_fit(tab, screen)
+    words = tab.texts(css(".retort")).join("")
+    if checked != words { check_fit(tab, screen) }
+    checked = words
     false
   })
 }
@@ -114,7 +117,7 @@ test "a whole hearing is played on a phone by touch, with everything in sight af
   screen = each(phones)
   tab = begin_on_phone(:moon, screen)
   key = AnswerKey(:moon)
-  buttons = tab.bounding_box("Next word")
+  buttons = tab.bounding_box(css(".controls"))
   hear_heron(tab, screen)
   while not is_over(tab) {
     while is_rival_speaking(tab) {
@@ -124,7 +127,7 @@ test "a whole hearing is played on a phone by touch, with everything in sight af
       tab.tap(if is_cue { "Interrupt!" } else { "Next word" })
     }
 
-    expect tab.bounding_box("Next word") == buttons
+    expect tab.bounding_box(css(".controls")) == buttons
     hear_heron(tab, screen)
   }
 
@@ -135,7 +138,7 @@ test "a whole hearing is played on a phone by touch, with everything in sight af
 table longest_speech(quarrel: Quarrel) -> Str {
   :goat   => "Enough about my foolishness! The one who opened your gate was me in your feverish dreams"
   :teapot => "Enough about your genius! Naturally you shall have your teapot with great pleasure after the mountain takes a bow"
-  :bell   => "Enough about your voice! By official decree you may have the bell with great pleasure after the mountain takes a bow"
+  :bell   => "Enough about the statue! By official decree you may have the bell with great pleasure after the mountain takes a bow"
   :moon   => "Enough about my swimming! I will not return the moon a minute later than supper, provided that fish wear boots"
 }
 
@@ -166,7 +169,7 @@ test "a dispute's longest speech fits each phone, with its ruling and the heron'
     tab.resize(screen.width, screen.height)
     check_fit(tab, screen)
 
-    // A line of 16-pixel type is 18 pixels high.
+    // A word that is this high is in type of at least 16 pixels.
     expect tab.bounding_boxes(css(".said .word, .swallowed s")).all(box => box.height >= 18.0)
   }
 }
