@@ -4,5 +4,6 @@
 @import "./styles/puppets.css";
 @import "./styles/captions.css";
 @import "./styles/paper.css";
+@import "./styles/phone.css";
 
 @palette { color: #e9a53c; gray: warm }

@@ -35,7 +35,7 @@ body {
 }
 
 .house > header p { margin: 0.3rem 0 0 0.6rem; color: #d3b891; font-style: italic; line-height: 1.1 }
-.house > header select { width: auto; margin-left: auto; border-color: #7a5238; background-color: #26150f }
+.house > header select { flex: none; width: auto; margin-left: auto; border-color: #7a5238; background-color: #26150f }
 
 h1 {
   margin: 0;

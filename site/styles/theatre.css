@@ -61,5 +61,7 @@
 
 @container (width < 560px) {
   .captions { height: 12.5rem; padding: 1.8rem 1rem 0 }
-  .cloth > svg { aspect-ratio: 2.05 }
+
+  /* The reeds give way, so that the puppets can be larger. */
+  .cloth > svg { width: 122%; max-width: none; margin-inline: -11% }
 }

@@ -22,9 +22,10 @@ view Reeds() {
   <path d="M28 384 Q40 310 92 290 Q50 324 38 384 Z M50 384 Q66 344 104 340 Q72 356 60 384 Z M14 384 Q18 300 50 262 Q26 310 22 384 Z"/>
 }
 
+// It runs on past the scene, for a cloth that's wide and low.
 pub view Ground() {
-  <path d="M0 378 H1000 V400 H0 Z"/>
-  <path class="dots" d="M5 389 H1000"/>
+  <path d="M-2000 378 H3000 V400 H-2000 Z"/>
+  <path class="dots" d="M-1995 389 H3000"/>
 }
 
 pub view Owl() {

@@ -16,7 +16,7 @@ pub view Theatre(quarrel: Quarrel, scene: Scene, children: view(), ...div) {
       <svg
         class="shadows"
         viewBox="0 0 1000 400"
-        preserveAspectRatio="xMidYMax slice"
+        preserveAspectRatio="xMidYMax meet"
         role="img"
         aria-label="Two shadow puppets face an owl in a wig. The {quarrel.name} is beside {owner}."
       >

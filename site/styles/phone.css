@@ -1,0 +1,100 @@
+/* On a phone a hearing is exactly as high as the window, since a swipe to scroll it would interrupt.
+   The words get their room first, and the puppets have what's left. */
+@media (width < 36rem), (height < 32rem) {
+  .house:has(.court) {
+    display: grid;
+    grid-template: auto minmax(0, 1fr) / minmax(0, 1fr);
+    gap: 4px;
+    height: 100dvh;
+    min-height: 18rem;
+    padding: 4px 8px 8px;
+  }
+
+  .house:has(.court) > header { gap: 4px; margin: 0 }
+  .house:has(.court) > header :is(button, select) { min-width: 44px; height: 44px }
+  .house:has(.court) h1 { font-size: clamp(1rem, 5vw, 1.5rem); line-height: 1; white-space: normal }
+  .house:has(.court) .wide-only { display: none }
+
+  main.court {
+    grid-template: "stage" minmax(0, 1.65fr) "below" auto "side" minmax(0, 1fr) / minmax(0, 1fr);
+    gap: 8px;
+  }
+
+  .court .theatre { padding: 5px }
+  .court .cloth { display: flex; flex-direction: column; height: 100% }
+  .court .cloth::after { height: 14px; background-position: center bottom }
+  .court .cloth > svg { flex: 0 1 42cqw; width: 100%; min-height: 0; margin-inline: 0 }
+
+  /* Each caption keeps room for its longest words, so that nothing moves as they come and go. */
+  .court .captions {
+    display: grid;
+    flex: 1 0 auto;
+    grid-template: "speech" 1fr "ruling" minmax(2.3rem, auto) "retort" minmax(1.25rem, auto) / 100%;
+    height: auto;
+    padding: 18px 10px 2px;
+  }
+
+  .court .speech { grid-area: speech; min-height: 4lh; margin-bottom: 6px; font-size: clamp(17px, 5.2cqw, 1.3rem) }
+  .court .swallowed s { font-size: max(16px, 0.8em) }
+  .court .retort.opening { grid-area: speech; font-size: 1.2rem }
+  .court .retort:not(.opening) { position: static; grid-area: retort; font-size: 1rem }
+  .court .bench { position: static; grid-area: ruling; align-self: center; width: auto; translate: none }
+
+  /* A stamp that's askew, or that comes down from above, would cover the words. */
+  .court .bench .ruling { padding: 1px 4px; border-width: 3px; rotate: none; animation-name: appear }
+  .court .bench .ruling b { display: inline; font-size: 0.9em }
+
+  .court .controls { flex-wrap: nowrap; gap: 8px }
+  .court .controls .big { height: 48px; padding: 0 0.6rem; font-size: 1.05rem }
+  .court #interrupt { max-width: none; font-size: 1.3rem }
+
+  /* The slate has the demands and the gauges at its top. Only its keepsakes and hints may have to be
+     scrolled to, and that leaves the stage where it is. */
+  .court .paper {
+    display: grid;
+    grid-template-columns: minmax(0, 1fr) auto auto;
+    align-content: start;
+    gap: 2px 8px;
+    padding: 8px 10px;
+    overflow-y: auto;
+  }
+
+  .court .paper > *, .court .gauges .hint { grid-column: 1 / -1; order: 2 }
+  .court .paper > h2 { order: 0; font-size: 1rem }
+  .court .paper > h3 { margin-top: 2px; padding-top: 4px }
+  .court .paper .hint { font-size: 0.8rem; line-height: 1.15 }
+  .court .paper > .demands { order: 0; gap: 2px; margin: 2px 0; font-size: 0.95rem }
+  .court .demands li { gap: 6px }
+  .court .demands small { display: inline; font-size: 0.62rem }
+  .court .seal { width: 1.1rem; height: 1.1rem; font-size: 0.8rem }
+  .court .held .seal { animation-name: appear }
+  .court .keepsakes { display: flex; flex-wrap: wrap; gap: 0 0.6rem; font-size: 0.85rem; line-height: 1.15 }
+  .court .keepsakes li { margin: 0 }
+  .court .paper .gauges, .court .gauges > div { display: contents }
+  .court .gauges dt { font-size: 0.62rem; line-height: 1.3; white-space: nowrap }
+  .court .gauges .hint { order: 3 }
+  .court .oil .hint { margin-top: 2px; padding-top: 4px; border-top: 1px solid #6b4c3540 }
+
+  /* The drops of oil shrink if they must, so that none is cut off. */
+  .court .pips { align-items: center }
+  .court .pips i { min-width: 0; height: auto; aspect-ratio: 1 }
+  .court .temper i { width: 10px }
+}
+
+/* Upright, the gauges stand side by side, each under its name. */
+@media (width < 36rem) and ((height >= 32rem) or (orientation: portrait)) {
+  .court .gauges dt { grid-row: 3 }
+  .court .gauges dd:not(.hint) { grid-row: 4; align-self: center }
+  .house:has(.court) { min-height: 31rem }
+}
+
+/* Sideways, the slate and the buttons are beside the stage. */
+@media (height < 32rem) and (orientation: landscape) {
+  main.court { grid-template: "stage side" minmax(0, 1fr) "stage below" auto / minmax(0, 1fr) 16.5rem }
+  .court .speech { min-height: 3lh; font-size: clamp(17px, 3.7cqw, 1.3rem) }
+  .court .paper { grid-template-columns: auto minmax(0, 1fr); align-items: center }
+  .court .demands small { display: block }
+  .court .pips { justify-content: end }
+}
+
+@keyframes appear { from { opacity: 0; scale: 0.8 } }
