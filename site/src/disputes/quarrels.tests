@@ -202,6 +202,7 @@ fn check_record(clerk: Clerk, hearing: Hearing) {
   expect record.black_marks() == clerk.accusations().size
   expect (dispute.oil_left(lines), temper(lines)) == (clerk.oil, clerk.temper)
   expect Honor.all.filter(honor => honor.is_earned(dispute, lines)) == clerk.honors()
+  if lines is [.., before, _, latest] { expect latest.text() != before.text() }
 }
 
 test "after every line, the rival and the judge agree with a clerk who reads the transcript" (

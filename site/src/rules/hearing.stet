@@ -40,6 +40,11 @@ pub type Hearing {
   }
   claim (@transcript.size % 2 == 1) == (@speaker == :rival or @outcome is not none)
 
+  // The heron never says the same thing twice running.
+  claim every i in 2..@transcript.size {
+    if i % 2 == 0 { @transcript[i].words != @transcript[i - 2].words }
+  }
+
   // No hearing outlasts its lamp.
   claim @dispute.oil_left(@transcript) >= if @speaker == :rival { 1 } else { 0 }
 

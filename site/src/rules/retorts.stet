@@ -10,10 +10,22 @@ pub fn retort(dispute: Dispute, transcript: [Line]) -> List<Text> {
   // It's an answer to the line that has just ended.
   claim dispute.record(transcript).meanings.last() is some(latest)
     and any answer in answers_to(latest) { result == split_words(answer) }
+  claim not is_repeat(result, transcript)
+
+  meaning = dispute.record(transcript).meanings[transcript.size - 1]
+  pick_anew(answers_to(meaning).map(split_words), transcript)
+}
+
+// Whether these words were the heron's last line.
+pub fn is_repeat(words: [Text], transcript: [Line]) -> Bool {
+  transcript.last_where(line => line.speaker == :player) is some(last) and last.words == words
+}
+
+pub fn pick_anew(choices: [List<Text>], transcript: [Line]) -> List<Text> {
+  claim choices.has(result) and not is_repeat(result, transcript)
 
   var rng = dice(transcript)
-  meaning = dispute.record(transcript).meanings[transcript.size - 1]
-  split_words(pick(answers_to(meaning), edit rng))
+  pick(choices.filter(words => not is_repeat(words, transcript)), edit rng)
 }
 
 fn answers_to(meaning: Meaning?) -> List<Str> {

@@ -26,3 +26,19 @@ test "the heron has her own answers to each kind of line, and answers the latest
   )
   expect List.filled_by(20, shake => answer("{shake}", speech)).has(fitting)
 }
+
+test "the heron doesn't give the same answer to two insults running" (complaint: Text) {
+  insult = Line {
+    speaker: :rival,
+    words: split_words("That hat belongs on a scarecrow"),
+    is_cut_off: true,
+  }
+
+  transcript = [
+    Line { speaker: :player, words: [complaint], is_cut_off: false },
+    insult,
+    Line { speaker: :player, words: split_words("Charming as ever"), is_cut_off: false },
+    insult,
+  ]
+  expect join_words(retort(teapot.dispute, transcript)) == "I have heard worse from frogs"
+}
