@@ -32,7 +32,7 @@
 
 .paper h3 { padding-top: 0.6rem; border-top: 1px solid #6b4c3540; color: var(--red) }
 .paper .hint { color: var(--faded-ink); font-size: 0.9rem; font-style: italic }
-.briefing > .big { position: sticky; bottom: 0.6rem; margin-top: auto }
+.briefing > .big { margin-top: auto }
 
 .demands { display: grid; gap: 0.45rem }
 .demands li { display: flex; align-items: center; gap: 0.6rem; margin: 0; line-height: 1.15 }
@@ -97,6 +97,8 @@
 dialog.paper :is(dt, dd, kbd) { color: var(--ink) }
 
 .honors li { display: flex; gap: 0.5rem; color: var(--faded-ink) }
+.briefing .honors { font-size: 0.9rem }
+.briefing .honors li { margin: 0 }
 .honors .earned { color: var(--ink) }
 .stars { display: flex; gap: 2px; color: #98765a }
 .earned svg { color: #b8720f; fill: var(--gold) }

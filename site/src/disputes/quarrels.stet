@@ -32,7 +32,7 @@ pub table story(quarrel: Quarrel) -> Str {
 }
 
 pub table lesson(quarrel: Quarrel) -> Str {
-  :goat   => "Cut him off just after he says what you need, before the next word spoils it. Half a clause counts for nothing."
+  :goat   => "Cut him off just after he says what you need, before the next word spoils it. Half a statement counts for nothing."
   :teapot => "Stop each accusation before its last word. If she finishes two, you lose."
   :bell   => "He will try to take back what he has said. Never let him finish doing it."
   :moon   => "Sometimes you should let him finish. A denial that runs on can turn into a confession."

@@ -182,3 +182,16 @@ test "the pace's name has as much room on a phone as in a large window" {
     expect (screen, tab.bounding_box("Pace").width) == (screen, whole_width)
   }
 }
+
+test "no button covers the playbill's text" {
+  set_time_limit(120s)
+  tab = open_blank_tab()
+  tab.visit("/")
+  for screen in phones[..] + [Screen { width: 1280, height: 600 }] {
+    tab.resize(screen.width, screen.height)
+    texts = tab.bounding_boxes(css(".briefing :is(h2, h3, p, li)"))
+    for button in tab.bounding_boxes(css("button")) {
+      expect (screen, texts.filter(text => text.overlaps(button))) == (screen, [])
+    }
+  }
+}

@@ -7,7 +7,7 @@ import ../rules/clauses { split_words }
 import ../stage/theatre { Scene, Theatre }
 import ./captions { Swallowed }
 import ./slate { Demands }
-import ./stars { Stars }
+import ./stars { HonorsOnOffer, Stars }
 import ../saved
 
 pub view Playbill() {
@@ -28,6 +28,7 @@ pub view Playbill() {
       <h3>"Make {game.quarrel.rival} say it"</h3>
       <Demands demands={game.quarrel.dispute().demands} held={[]}/>
       <p class="lesson">{lesson(game.quarrel)}</p>
+      <HonorsOnOffer/>
       <button class="primary big" on.click={game.begin()}>"Begin the hearing"</button>
     </tabs.Panel>
   </main>

@@ -1,8 +1,18 @@
 // Each quarrel on the playbill is played through in the page, with the trick that it teaches.
-import test_tabs { css }
+import test_tabs { css, open_tab }
 import ../playing { begin_quarrel, play, wait_for }
 
 with test_tabs
+
+test "the playbill gives the goat's lesson, and says what each star is for" {
+  tab = open_tab("/")
+  expect tab.texts(css(".lesson"))[0].ends_with(" Half a statement counts for nothing.")
+  expect tab.texts(css(".honors li")) == [
+    "Win the dispute",
+    "Win with two keepsakes",
+    "Win with no black mark, and three drops of oil left",
+  ]
+}
 
 const teapot_cues: List<Str> = [
   "your teapot", "chipped the lid", "simply divine", "adored your tea",

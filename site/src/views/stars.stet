@@ -18,6 +18,15 @@ pub view Honors(hearing: Hearing) {
   </ul>
 }
 
+// What each star is for.
+pub view HonorsOnOffer() {
+  <ul class="honors" aria-label="Stars">
+    for honor in Honor.all {
+      <li><span><Icon name={icons.star}/></span>{honor.label}</li>
+    }
+  </ul>
+}
+
 pub view Stars(count: Int) {
   <span class="stars" role="img" aria-label="{count} of {Honor.all.size} stars">
     for star in 0..Honor.all.size {
