@@ -2,16 +2,18 @@
 // as they're printed, looks them up in the answer key, and calls none of the game's rules.
 import ./disputes/quarrels { Quarrel }
 import ./disputes/rulings { AnswerKey }
+import ./rules/answers { Answer }
 import ./rules/clauses { Meaning, Point }
+import ./rules/disputes { Move, Round }
 import ./rules/honors { Honor }
 import ./rules/judge { Outcome }
 
-// The subjects of a quarrel's demands, and its drops of oil.
-table terms(quarrel: Quarrel) -> (List<Str>, Int) {
-  :goat   => (["the goat", "the gate", "the cabbages"], 10)
-  :teapot => (["the teapot", "the lid", "your tea"], 12)
-  :bell   => (["the bell", "waking you", "your voice"], 13)
-  :moon   => (["the moon", "your pond", "the bite", "your wits"], 13)
+// The subjects of a quarrel's demands, and its drops of oil in a first hearing and in an appeal.
+table terms(quarrel: Quarrel) -> (List<Str>, Int, Int) {
+  :goat   => (["the goat", "the gate", "the cabbages"], 10, 9)
+  :teapot => (["the teapot", "the lid", "your tea"], 12, 9)
+  :bell   => (["the bell", "waking you", "your voice"], 13, 9)
+  :moon   => (["the moon", "your pond", "the bite", "your wits"], 13, 11)
 }
 
 // One of the rival's lines. Its number counts from 1, and counts the heron's lines too.
@@ -28,9 +30,10 @@ pub data Clerk {
   standing: List<Point> = [],
 }
 
-pub fn Clerk.new(quarrel: Quarrel) -> Clerk {
-  key = AnswerKey(quarrel)
-  (subjects, oil) = terms(quarrel)
+pub fn Clerk.new(quarrel: Quarrel, round: Round = :first) -> Clerk {
+  key = AnswerKey(quarrel, round)
+  (subjects, first_oil, appeal_oil) = terms(quarrel)
+  oil = if round is :first { first_oil } else { appeal_oil }
   Clerk { demands: subjects.map(subject => key.point_about(subject)), key, oil }
 }
 
@@ -50,6 +53,14 @@ pub fn Clerk.accusations(self) -> List<Entry> {
 }
 
 pub fn Clerk.keepsakes(self) -> List<Point> { @standing.filter(point => not @demands.has(point)) }
+
+pub fn Clerk.move_after(self, answer: Answer) -> Move {
+  is_stung = @entries[@entries.size - 1].ruling is some(:concedes(point)) and @demands.has(point)
+  match answer {
+    :prod => if is_stung { :retract } else if @temper >= 3 { :bluster } else { :argue }
+    :flatter => if is_stung { :accuse } else { :digress }
+  }
+}
 
 pub fn Clerk.outcome(self) -> Outcome? {
   if @accusations().size == 2 { return :disgraced }

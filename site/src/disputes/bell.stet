@@ -51,8 +51,10 @@ pub const dispute = Dispute {
     say("For three years running you have dodged the puddle tax", :accuses),
     say("The footprints in my wet cement were yours", :accuses),
   ],
-  plan: [
+  plan: :fixed([
     :argue, :retract, :digress, :argue, :accuse, :bluster, :digress, :retract,
     :argue, :argue, :argue, :accuse, :argue,
-  ],
+  ]),
 }
+
+pub const appeal = Dispute { ..dispute, plan: :answered(drops: 9) }

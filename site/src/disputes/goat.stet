@@ -43,5 +43,17 @@ pub const dispute = Dispute {
     say("You are an umbrella", :insults).flourish(["with opinions", "with knees"]),
     say("Your beak is longer than winter", :insults),
   ],
-  plan: [:argue, :digress, :argue, :bluster, :digress, :argue, :argue, :argue, :argue, :argue],
+  plan: :fixed([
+    :argue, :digress, :argue, :bluster, :digress, :argue, :argue, :argue, :argue, :argue,
+  ]),
+}
+
+pub const appeal = Dispute {
+  ..dispute,
+  accusations: [
+    say("The one who taught my goat to swear was you", :accuses),
+    say("The legs that my scarecrow eloped with were yours", :accuses),
+    say("On the eve of the show you deflated my marrow", :accuses),
+  ],
+  plan: :answered(drops: 9),
 }

@@ -61,8 +61,10 @@ pub const dispute = Dispute {
     say("The one who went fishing in my lunch was you", :accuses),
     say("While I was asleep you pocketed my dentures", :accuses),
   ],
-  plan: [
+  plan: :fixed([
     :argue, :digress, :argue, :accuse, :bluster, :argue, :retract, :digress,
     :argue, :argue, :argue, :accuse, :argue,
-  ],
+  ]),
 }
+
+pub const appeal = Dispute { ..dispute, plan: :answered(drops: 11) }

@@ -1,5 +1,5 @@
 // The evening's programme: each dispute, and how the playbill introduces it.
-import ../rules/disputes { Dispute }
+import ../rules/disputes { Dispute, Round }
 import ./goat
 import ./moon
 import ./bell
@@ -15,12 +15,16 @@ pub table Quarrel | title: Str                 | rival: Str {
 
 pub fn Quarrel.next(self) -> Quarrel? { Quarrel.all.get(Int(self) + 1) }
 
-pub fn Quarrel.dispute(self) -> Dispute {
-  match self {
-    :goat => goat.dispute
-    :teapot => teapot.dispute
-    :bell => bell.dispute
-    :moon => moon.dispute
+pub fn Quarrel.dispute(self, round: Round = :first) -> Dispute {
+  match (self, round) {
+    (:goat, :first) => goat.dispute
+    (:goat, :appeal) => goat.appeal
+    (:teapot, :first) => teapot.dispute
+    (:teapot, :appeal) => teapot.appeal
+    (:bell, :first) => bell.dispute
+    (:bell, :appeal) => bell.appeal
+    (:moon, :first) => moon.dispute
+    (:moon, :appeal) => moon.appeal
   }
 }
 

@@ -1,6 +1,8 @@
 // These check the scripts themselves, which the proofs take on trust.
 import ../clerk { Clerk }
+import ../rules/answers { Answer }
 import ../rules/clauses { Clause, Meaning, join_words, split_words }
+import ../rules/disputes { Move, Round }
 import ../rules/grammar { understand }
 import ../rules/hearing { Hearing }
 import ../rules/honors { Honor }
@@ -47,7 +49,7 @@ fn check_every_cut(phrasebook: [Clause], speech: [Clause]) {
 }
 
 test "cut at any word, every speech means what its script says, or nothing in mid-clause" {
-  dispute = each(Quarrel.all).dispute()
+  dispute = each(Quarrel.all).dispute(each(Round.all))
   phrasebook = dispute.phrasebook()
   speeches = dispute.recipes().flat_map(every_speech)
   for preface in phrasebook.filter(clause => clause.role is :preface) {
@@ -56,8 +58,8 @@ test "cut at any word, every speech means what its script says, or nothing in mi
 }
 
 test "cut at any word, every speech gets the answer key's ruling, and the key has no others" {
-  quarrel = each(Quarrel.all)
-  (dispute, key) = (quarrel.dispute(), AnswerKey(quarrel))
+  (quarrel, round) = (each(Quarrel.all), each(Round.all))
+  (dispute, key) = (quarrel.dispute(round), AnswerKey(quarrel, round))
   phrasebook = dispute.phrasebook()
   var sayable = Set<Text>()
   for speech in dispute.recipes().flat_map(every_speech) {
@@ -74,8 +76,8 @@ test "cut at any word, every speech gets the answer key's ruling, and the key ha
 
 test "every cut that counts for nothing has been read, and found to concede nothing" {
   var cuts = Set<Text>()
-  for quarrel in Quarrel.all {
-    (dispute, key) = (quarrel.dispute(), AnswerKey(quarrel))
+  for (quarrel, round) in Quarrel.all.flat_map(it => [(it, Round.first), (it, Round.appeal)]) {
+    (dispute, key) = (quarrel.dispute(round), AnswerKey(quarrel, round))
     phrasebook = dispute.phrasebook()
     for speech in dispute.recipes().flat_map(every_speech) {
       words = speech.flat_map(clause => clause.words)
@@ -129,12 +131,14 @@ test "moons don't lay, and fish don't wear" {
 
 test "any presses lead to a verdict, on a transcript of just what was heard" (
   quarrel: Quarrel,
+  round: Round,
   waits: List<u8>,
 ) {
-  dispute = quarrel.dispute()
+  dispute = quarrel.dispute(round)
   var hearing = Hearing(dispute, dispute.complaints[0]), heard = List<Text>()
   for wait in waits.map(it => Int(it) % 32) + [1000] {
-    for _ in 0..wait {
+    for step in 0..wait {
+      hearing.choose(Answer.all[step % Answer.all.size])
       hearing.advance()
       if hearing.heard().last() is some(word) { heard.push(word) }
     }
@@ -193,6 +197,27 @@ fn check_speech(clerk: Clerk, speech: [Text], cuts: [Meaning?]) {
   }
 }
 
+// In an appeal, each speech after the first is the one that the heron's answer called for.
+fn check_move(clerk: Clerk, answer: Answer, cuts: [Meaning?]) {
+  conceded = cuts.filter_map(it => if it is some(:concedes(point)) { some(point) } else { none })
+  made = if conceded.any(point => clerk.demands.has(point)) {
+    Move.argue
+  } else if not conceded.is_empty() {
+    Move.digress
+  } else {
+    match cuts[cuts.size - 1] {
+      some(:retracts(point)) => {
+        expect clerk.entries.last()?.ruling == some(:concedes(point))
+        Move.retract
+      }
+      some(:accuses) => Move.accuse
+      else => Move.bluster
+    }
+  }
+
+  expect made == clerk.move_after(answer)
+}
+
 fn check_record(clerk: Clerk, hearing: Hearing) {
   (dispute, lines) = (hearing.dispute, hearing.transcript)
   record = dispute.record(lines)
@@ -207,15 +232,26 @@ fn check_record(clerk: Clerk, hearing: Hearing) {
 
 test "after every line, the rival and the judge agree with a clerk who reads the transcript" (
   quarrel: Quarrel,
+  round: Round,
   opening: u8,
   presses: List<Press>,
   habit: Press,
+  answers: [Answer; 11],
 ) {
-  dispute = quarrel.dispute()
+  dispute = quarrel.dispute(round)
   var hearing = Hearing(dispute, dispute.complaints[Int(opening) % dispute.complaints.size])
-  var clerk = Clerk(quarrel)
+  var clerk = Clerk(quarrel, round)
   expect dispute.demands == clerk.demands
   loop {
+    is_asked = round is :appeal and not clerk.entries.is_empty() and clerk.outcome() is none
+    expect hearing.is_waiting == is_asked
+    answer = answers[clerk.entries.size % answers.size]
+    if is_asked {
+      expect answer.provokes(dispute, hearing.transcript) == clerk.move_after(answer)
+    }
+
+    hearing.choose(answer)
+
     while hearing.speaker == :player and hearing.outcome is none { hearing.advance() }
     check_record(clerk, hearing)
     if hearing.outcome is not none { break }
@@ -223,6 +259,7 @@ test "after every line, the rival and the judge agree with a clerk who reads the
     speech = whole_speech(hearing)
     cuts = List.filled_by(speech.size, at => clerk.key.ruling_on(join_words(speech[..at + 1])))
     check_speech(clerk, speech, cuts)
+    if is_asked { check_move(clerk, answer, cuts) }
 
     count = words_before(presses.get(clerk.entries.size) else habit, cuts)
     for _ in 0..count { hearing.advance() }

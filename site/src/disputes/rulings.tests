@@ -4,15 +4,19 @@
 // that a reader would give it. When a script changes, read its new sentences aloud and file them by
 // hand, since a key made from the script would check nothing.
 //
+// An appeal's key is its dispute's, and the statements in rulings/appeals/ too.
+//
 // rulings/unfinished.txt has the lines that count for nothing, so that those get read too. If one
 // is a promise, an admission or a compliment as it stands, make it count or reword its clause.
 import ../rules/clauses { Kind, Meaning, Point }
+import ../rules/disputes { Round }
 import ./quarrels { Quarrel }
 
 const goat_key: Str = embed "rulings/goat.txt"
 const teapot_key: Str = embed "rulings/teapot.txt"
 const bell_key: Str = embed "rulings/bell.txt"
 const moon_key: Str = embed "rulings/moon.txt"
+const goat_appeal_key: Str = embed "rulings/appeals/goat.txt"
 const unfinished_key: Str = embed "rulings/unfinished.txt"
 
 // A line that stops on one of these concedes nothing new, and needn't be filed.
@@ -25,14 +29,15 @@ const dangling_words = """
 
 pub data AnswerKey { statements: Map<Text, Meaning> }
 
-pub fn AnswerKey.new(quarrel: Quarrel) -> AnswerKey {
-  source = match quarrel {
-    :goat => goat_key
-    :teapot => teapot_key
-    :bell => bell_key
-    :moon => moon_key
+pub fn AnswerKey.new(quarrel: Quarrel, round: Round = :first) -> AnswerKey {
+  (first, added) = match quarrel {
+    :goat => (goat_key, goat_appeal_key)
+    :teapot => (teapot_key, "")
+    :bell => (bell_key, "")
+    :moon => (moon_key, "")
   }
 
+  source: Text = if round is :appeal and added != "" { "{first}\n{added}" } else { first }
   var statements = Map<Text, Meaning>()
   for section in source.split_text("\n\n") {
     lines = section.lines()

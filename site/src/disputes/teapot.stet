@@ -53,8 +53,10 @@ pub const dispute = Dispute {
     say("At the harvest fair you secretly swapped our pies", :accuses),
     say("While I was at chapel you pocketed my thimble", :accuses),
   ],
-  plan: [
+  plan: :fixed([
     :argue, :accuse, :digress, :argue, :bluster, :accuse, :digress,
     :argue, :argue, :argue, :accuse, :argue,
-  ],
+  ]),
 }
+
+pub const appeal = Dispute { ..dispute, plan: :answered(drops: 9) }

@@ -9,6 +9,21 @@ import ./transcript { Line, rival_turns }
 // The rival argues about something that the player needs, and digresses about anything else.
 pub type Move = argue | digress | bluster | accuse | retract
 
+// In a first hearing the rival's moves are fixed, and the lamp has a drop of oil for each. In an
+// appeal they follow from the heron's answers.
+pub type Plan = fixed(moves: List<Move>) | answered(drops: Int)
+
+pub type Round = first | appeal
+
+fn Plan.drops(self) -> Int {
+  match self {
+    :fixed(moves) => moves.size
+    :answered(drops) => drops
+  }
+}
+
+fn Plan.may_accuse(self) -> Bool { self is not :fixed(moves) or moves.has(:accuse) }
+
 pub data Dispute {
   complaints: List<Text>,
   demands: List<Point>,
@@ -16,17 +31,21 @@ pub data Dispute {
   digressions: List<Recipe>,
   blusters: List<Recipe>,
   accusations: List<Recipe> = [],
-
-  // The lamp has a drop of oil for each of these moves.
-  plan: List<Move>,
+  plan: Plan,
 }
   // A script that would leave the rival with nothing to say doesn't build.
-  where not demands.is_empty() and not plan.is_empty(),
+  where not demands.is_empty() and plan.drops() > 0,
     demands.all(point => arguments.any(recipe => recipe.risks(point))),
     not digressions.is_empty() and not blusters.is_empty(),
-    not accusations.is_empty() or not plan.has(:accuse),
+    not accusations.is_empty() or not plan.may_accuse(),
     // Nor does one with a retraction of its own, which might undo what was never said.
     not (arguments + digressions + blusters + accusations).any(it => it.retracts_anything())
+
+pub fn Dispute.round(self) -> Round {
+  if @plan is :fixed(_) { :first } else { :appeal }
+}
+
+pub fn Dispute.full_lamp(self) -> Int { @plan.drops() }
 
 // Every clause that the rival could say, which is all the language that the judge needs.
 pub fn Dispute.phrasebook(self) -> List<Clause> {
@@ -48,9 +67,9 @@ pub fn Dispute.recipes(self) -> List<Recipe> {
 pub fn Dispute.record(self, transcript: [Line]) -> Record { Record(@phrasebook(), transcript) }
 
 pub fn Dispute.oil_left(self, transcript: [Line]) -> Int {
-  claim result == @plan.size - transcript.count(line => line.speaker is :rival)
+  claim result == @full_lamp() - transcript.count(line => line.speaker is :rival)
 
-  @plan.size - rival_turns(transcript)
+  @full_lamp() - rival_turns(transcript)
 }
 
 pub fn Dispute.outcome(self, transcript: [Line]) -> Outcome? {

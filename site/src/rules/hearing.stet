@@ -1,4 +1,5 @@
 // A hearing in progress. The two puppets take turns, and a turn goes by one word at a time.
+import ./answers { Answer }
 import ./clauses { split_words }
 import ./disputes { Dispute }
 import ./judge { Outcome }
@@ -11,6 +12,9 @@ pub type Hearing {
   pub readonly transcript: List<Line> = [],
   pub readonly speaker: Speaker = :player,
   pub readonly outcome: Outcome? = none,
+
+  // Whether the heron's turn has come, and the player has yet to choose her answer.
+  pub readonly is_waiting: Bool = false,
 
   // The speech is private, so that no view can show a word before it's spoken.
   speech: List<Text>,
@@ -25,7 +29,15 @@ pub type Hearing {
   }
 
   claim if @speaker == :player and @outcome is none and not @transcript.is_empty() {
-    @speech == retort(@dispute, @transcript)
+    if calls_for_a_choice(@dispute, @transcript) {
+      @is_waiting or any answer: Answer { @speech == answer.words(@transcript) }
+    } else {
+      not @is_waiting and @speech == retort(@dispute, @transcript)
+    }
+  }
+
+  claim if @is_waiting {
+    @speaker == :player and @outcome is none and not @transcript.is_empty() and @speech.is_empty()
   }
 
   claim if @outcome is not none { @outcome == @dispute.outcome(@transcript) and @spoken == 0 }
@@ -69,6 +81,25 @@ pub spec fn Hearing.all_words(self) -> [Text] {
 
 pub fn Hearing.can_interrupt(self) -> Bool { @speaker == :rival and @spoken > 0 }
 
+// In an appeal, the player answers each of the rival's lines that doesn't decide it.
+fn calls_for_a_choice(dispute: Dispute, transcript: [Line]) -> Bool {
+  dispute.round() is :appeal and dispute.outcome(transcript) is none
+}
+
+pub fn Hearing.choose(edit self, answer: Answer) {
+  claim if old @is_waiting {
+    identical(self, Hearing { ..old self, is_waiting: false, speech: answer.words(@transcript) })
+  } else {
+    identical(self, old self)
+  }
+
+  claim never panics
+
+  if not @is_waiting { return }
+  @speech = answer.words(@transcript)
+  @is_waiting = false
+}
+
 // Speaks the next word, or ends the turn if there are no more.
 pub fn Hearing.advance(edit self) {
   // Each word that's spoken is kept, and no other.
@@ -80,8 +111,9 @@ pub fn Hearing.advance(edit self) {
 
   claim @transcript[..old @transcript.size] == old @transcript
 
-  // A turn that runs to its end is one whole line, under its speaker's name. A verdict is final.
-  claim if old @outcome is not none {
+  // A turn that runs to its end is one whole line, under its speaker's name. A verdict is final,
+  // and only a choice ends a wait.
+  claim if old @outcome is not none or old @is_waiting {
     identical(self, old self)
   } else if old @spoken < old @speech.size {
     identical(self, Hearing { ..old self, spoken: old @spoken + 1 })
@@ -95,7 +127,7 @@ pub fn Hearing.advance(edit self) {
   claim @dispute == old @dispute
   claim never panics
 
-  if @outcome is not none { return }
+  if @outcome is not none or @is_waiting { return }
   if @spoken < @speech.size { @spoken += 1 } else { @end_turn() }
 }
 
@@ -121,7 +153,7 @@ pub fn Hearing.interrupt(edit self) {
 }
 
 fn Hearing.end_turn(edit self) {
-  proved require @outcome is none
+  proved require @outcome is none and not @is_waiting
   proved require @speaker == :rival or @spoken == @speech.size
 
   line = Line { speaker: @speaker, words: @heard(), is_cut_off: @spoken < @speech.size }
@@ -129,7 +161,8 @@ fn Hearing.end_turn(edit self) {
   if @speaker == :rival {
     @swallowed = @speech[@spoken..]
     @speaker = :player
-    @speech = retort(@dispute, @transcript)
+    @is_waiting = calls_for_a_choice(@dispute, @transcript)
+    @speech = if @is_waiting { [] } else { retort(@dispute, @transcript) }
   } else if @dispute.outcome(@transcript) is some(outcome) {
     @outcome = outcome
   } else {

@@ -7,7 +7,7 @@ import ./rival { next_speech }
 fn honors_for(dispute: Dispute, complaint: Str, lapses: [Int]) -> List<Honor> {
   phrasebook = dispute.phrasebook()
   var hearing = Hearing(dispute, complaint)
-  for turn in 0..=dispute.plan.size {
+  for turn in 0..=dispute.full_lamp() {
     while hearing.speaker == :player and hearing.outcome is none { hearing.advance() }
     if hearing.outcome is not none { break }
 

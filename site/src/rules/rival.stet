@@ -1,6 +1,7 @@
 // What the rival says next. The rival has no memory but the transcript, and even the dice are
 // seeded from its words.
 import random { Rng }
+import ./answers { answer_in, demand_just_conceded }
 import ./clauses { Clause, Point, join_words, words_of }
 import ./disputes { Dispute, Move }
 import ./judge { Record }
@@ -28,9 +29,8 @@ pub fn next_speech(dispute: Dispute, transcript: [Line]) -> List<Text> {
 
   var rng = dice(transcript)
   record = dispute.record(transcript)
-  turn = rival_turns(transcript)
-  at_issue: List<Point> = if turn == 0 { [dispute.prize()] } else { copy dispute.demands }
-  aim = choose_aim(dispute.plan[turn], at_issue, record, edit rng)
+  move = next_move(dispute, transcript)
+  aim = choose_aim(move, at_issue(move, dispute, transcript), record, edit rng)
   recipes = recipes_for(dispute, aim)
   recipe = pick(freshest(recipes, transcript), edit rng)
   preface = pick(reactions(transcript, record), edit rng)
@@ -75,12 +75,17 @@ spec fn is_fitting_preface(preface: Clause, dispute: Dispute, transcript: [Line]
   }
 }
 
-// The rest makes the move that's planned for this turn. A rival with nothing to retract argues.
+// The rest makes the move that's planned for this turn, or in an appeal the one that the heron has
+// provoked. A rival with nothing to retract argues.
 spec fn is_fitting_recipe(recipe: Recipe, dispute: Dispute, transcript: [Line]) -> Bool {
   record = dispute.record(transcript)
   is_any_conceded = any point in dispute.demands { record.holds(point) }
-  move = dispute.plan.get(rival_turns(transcript)) else return false
+  move = due_move(dispute, transcript) else return false
   match move {
+    :retract if dispute.round() is :appeal => demand_just_conceded(dispute, transcript)
+        is some(point)
+      and record.holds(point)
+      and recipe == retraction(point)
     :retract if is_any_conceded => any point in dispute.demands {
       record.holds(point) and recipe == retraction(point)
     }
@@ -90,6 +95,42 @@ spec fn is_fitting_recipe(recipe: Recipe, dispute: Dispute, transcript: [Line]) 
     :bluster => dispute.blusters.has(recipe)
     :accuse => dispute.accusations.has(recipe)
   }
+}
+
+spec fn due_move(dispute: Dispute, transcript: [Line]) -> Move? {
+  match dispute.plan {
+    :fixed(moves) => moves.get(rival_turns(transcript))
+    :answered(_) => provoked_move(dispute, transcript)
+  }
+}
+
+fn next_move(dispute: Dispute, transcript: [Line]) -> Move {
+  match dispute.plan {
+    :fixed(moves) => moves[rival_turns(transcript)]
+    :answered(_) => provoked_move(dispute, transcript)
+  }
+}
+
+// The first speech has no answer to go by, and is an argument.
+fn provoked_move(dispute: Dispute, transcript: [Line]) -> Move {
+  if rival_turns(transcript) > 0
+      and answer_in(transcript[transcript.size - 1].words) is some(answer) {
+    return answer.provokes(dispute, transcript)
+  }
+
+  :argue
+}
+
+// The demands that the move may be about.
+fn at_issue(move: Move, dispute: Dispute, transcript: [Line]) -> List<Point> {
+  if rival_turns(transcript) == 0 { return [dispute.prize()] }
+  if move is :retract
+      and dispute.round() is :appeal
+      and demand_just_conceded(dispute, transcript) is some(point) {
+    return [point]
+  }
+
+  dispute.demands
 }
 
 fn choose_aim(move: Move, demands: [Point], record: Record, edit rng: Rng) -> Aim {

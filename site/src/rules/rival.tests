@@ -41,14 +41,14 @@ test "the rival argues about the one demand that's left" (remark: Text) {
 }
 
 test "the rival takes back a promise only if it was made" (remark: Text) {
-  dispute = Dispute { ..goat.dispute, plan: [:argue, :retract] }
+  dispute = Dispute { ..goat.dispute, plan: :fixed([:argue, :retract]) }
   expect reply(dispute, [cut("You shall have my goat")], remark)
     .ends_with("the goat is hereby withdrawn")
   expect not reply(dispute, [cut("You shall have my")], remark).contains("withdrawn")
 }
 
 test "the rival takes back what was conceded, even if that isn't the prize" (remark: Text) {
-  dispute = Dispute { ..goat.dispute, plan: [:argue, :retract] }
+  dispute = Dispute { ..goat.dispute, plan: :fixed([:argue, :retract]) }
   expect reply(dispute, [cut("I opened your gate")], remark).ends_with("about the gate was a lie")
 }
 

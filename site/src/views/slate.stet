@@ -25,7 +25,7 @@ pub view Slate(hearing: Hearing, record: Record, rival_name: Str) {
         name="oil"
         label="Lamp oil"
         level={dispute.oil_left(hearing.transcript)}
-        most={dispute.plan.size}
+        most={dispute.full_lamp()}
       >
         "Each speech burns a drop."
       </Gauge>

@@ -188,3 +188,13 @@ no sentence
   …in your filthy
   …like
   Mud
+  The one who taught
+  The one who taught my goat
+  The one who taught my goat to swear
+  The legs
+  The legs that my scarecrow
+  The legs that my scarecrow eloped
+  On the eve
+  On the eve of the show
+  On the eve of the show you
+  On the eve of the show you deflated
