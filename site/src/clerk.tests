@@ -1,7 +1,7 @@
 // A plain model of the judge, for tests to compare the game with. The clerk reads the rival's lines
 // as they're printed, looks them up in the answer key, and calls none of the game's rules.
 import ./disputes/quarrels { Quarrel }
-import ./disputes/rulings { AnswerKey }
+import ./disputes/rulings { AnswerKey, split_reaction }
 import ./rules/answers { Answer }
 import ./rules/clauses { Meaning, Point }
 import ./rules/disputes { Move, Round }
@@ -21,6 +21,7 @@ pub data Entry { number: Int, text: Text, ruling: Meaning? }
 
 pub data Clerk {
   key: AnswerKey,
+  round: Round,
   demands: List<Point>,
   oil: Int,
   temper: Int = 0,
@@ -28,13 +29,14 @@ pub data Clerk {
 
   // Oldest first. A point that's conceded again moves to the end.
   standing: List<Point> = [],
+  spent: List<Point> = [],
 }
 
 pub fn Clerk.new(quarrel: Quarrel, round: Round = :first) -> Clerk {
   key = AnswerKey(quarrel, round)
   (subjects, first_oil, appeal_oil) = terms(quarrel)
   oil = if round is :first { first_oil } else { appeal_oil }
-  Clerk { demands: subjects.map(subject => key.point_about(subject)), key, oil }
+  Clerk { demands: subjects.map(subject => key.point_about(subject)), key, round, oil }
 }
 
 pub fn Clerk.note(edit self, text: Str) {
@@ -54,11 +56,25 @@ pub fn Clerk.accusations(self) -> List<Entry> {
 
 pub fn Clerk.keepsakes(self) -> List<Point> { @standing.filter(point => not @demands.has(point)) }
 
+pub fn Clerk.unspent(self) -> List<Point> { @keepsakes().filter(point => not @spent.has(point)) }
+
+// Spends a keepsake, and returns the line that the heron should say.
+pub fn Clerk.read_back(edit self) -> Text {
+  point = copy @unspent()[0]
+  cited = @entries.last_where(entry => entry.ruling == some(:concedes(point))) else never
+  statement =
+    split_reaction(cited.text.strip_suffix("—") else cited.text.strip_suffix("!") else never).1
+  line = "You said yourself, “{statement}”."
+  @spent.push(point)
+  line
+}
+
 pub fn Clerk.move_after(self, answer: Answer) -> Move {
   is_stung = @entries[@entries.size - 1].ruling is some(:concedes(point)) and @demands.has(point)
   match answer {
     :prod => if is_stung { :retract } else if @temper >= 3 { :bluster } else { :argue }
     :flatter => if is_stung { :accuse } else { :digress }
+    :read_back => :argue
   }
 }
 
@@ -71,7 +87,7 @@ pub fn Clerk.outcome(self) -> Outcome? {
 pub fn Clerk.honors(self) -> List<Honor> {
   if @outcome() is not some(:won) { return [] }
   var honors: List<Honor> = [:victory]
-  if @keepsakes().size >= 2 { honors.push(:collector) }
-  if @accusations().is_empty() and @oil >= 3 { honors.push(:spotless) }
+  if @unspent().size >= 2 { honors.push(:collector) }
+  if @accusations().is_empty() and (@round is :appeal or @oil >= 3) { honors.push(:spotless) }
   honors
 }

@@ -6,6 +6,7 @@ import ../rules/disputes { Move, Round }
 import ../rules/grammar { understand }
 import ../rules/hearing { Hearing }
 import ../rules/honors { Honor }
+import ../rules/quotations { unspent_keepsakes }
 import ../rules/recipes { Recipe }
 import ../rules/rival { temper }
 import ../rules/transcript { Line }
@@ -224,6 +225,7 @@ fn check_record(clerk: Clerk, hearing: Hearing) {
   expect hearing.outcome == clerk.outcome()
   expect record.concessions() == clerk.standing
   expect record.keepsakes(dispute.demands) == clerk.keepsakes()
+  expect unspent_keepsakes(dispute, lines) == clerk.unspent()
   expect record.black_marks() == clerk.accusations().size
   expect (dispute.oil_left(lines), temper(lines)) == (clerk.oil, clerk.temper)
   expect Honor.all.filter(honor => honor.is_earned(dispute, lines)) == clerk.honors()
@@ -245,7 +247,11 @@ test "after every line, the rival and the judge agree with a clerk who reads the
   loop {
     is_asked = round is :appeal and not clerk.entries.is_empty() and clerk.outcome() is none
     expect hearing.is_waiting == is_asked
-    answer = answers[clerk.entries.size % answers.size]
+    expect hearing.can_choose(:read_back) == (is_asked and not clerk.unspent().is_empty())
+
+    // With nothing to read back, she flatters, which is how keepsakes are got.
+    var answer = answers[clerk.entries.size % answers.size]
+    if not hearing.can_choose(answer) { answer = :flatter }
     if is_asked {
       expect answer.provokes(dispute, hearing.transcript) == clerk.move_after(answer)
     }
@@ -253,6 +259,10 @@ test "after every line, the rival and the judge agree with a clerk who reads the
     hearing.choose(answer)
 
     while hearing.speaker == :player and hearing.outcome is none { hearing.advance() }
+    if answer is :read_back {
+      expect hearing.transcript.last()?.text() == clerk.read_back()
+    }
+
     check_record(clerk, hearing)
     if hearing.outcome is not none { break }
 

@@ -2,6 +2,7 @@
 // the rival has to tell it from her words.
 import ./clauses { Point, split_words }
 import ./disputes { Dispute, Move }
+import ./quotations { is_quotation, read_back }
 import ./retorts { is_repeat, pick_anew }
 import ./rival { temper }
 import ./transcript { Line }
@@ -9,6 +10,7 @@ import ./transcript { Line }
 pub table Answer | label: Str {
   prod           | "Prod"
   flatter        | "Flatter"
+  read_back      | "Read back"
 }
 
 const prods: List<List<Text>> = [
@@ -25,18 +27,22 @@ const flatteries: List<List<Text>> = [
   split_words("What a voice, and so much of it"),
 ]
 
-pub fn Answer.words(self, transcript: [Line]) -> List<Text> {
-  claim answer_in(result) == self
-  claim not is_repeat(result, transcript)
+// Returns none if there's nothing to read back.
+pub fn Answer.words(self, dispute: Dispute, transcript: [Line]) -> List<Text>? {
+  claim if result is some(words) {
+    answer_in(words) == self and not is_repeat(words, transcript)
+  }
 
   match self {
     :prod => pick_anew(prods, transcript)
     :flatter => pick_anew(flatteries, transcript)
+    :read_back => read_back(dispute, transcript)
   }
 }
 
 // Returns none for a line that's no answer, such as her opening complaint.
 pub fn answer_in(words: [Text]) -> Answer? {
+  if is_quotation(words) { return :read_back }
   if prods.any(prod => prod == words) { return :prod }
   if flatteries.any(flattery => flattery == words) { :flatter } else { none }
 }
@@ -47,11 +53,12 @@ pub fn Answer.provokes(self, dispute: Dispute, transcript: [Line]) -> Move {
 }
 
 table response(answer: Answer, has_conceded_a_demand: Bool, heat: Int) -> Move {
-  :prod    | true  | _   => :retract
-  :prod    | false | 3.. => :bluster
-  :prod    | false | _   => :argue
-  :flatter | true  | _   => :accuse
-  :flatter | false | _   => :digress
+  :prod      | true  | _   => :retract
+  :prod      | false | 3.. => :bluster
+  :prod      | false | _   => :argue
+  :flatter   | true  | _   => :accuse
+  :flatter   | false | _   => :digress
+  :read_back | _     | _   => :argue
 }
 
 pub fn demand_just_conceded(dispute: Dispute, transcript: [Line]) -> Point? {

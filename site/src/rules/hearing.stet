@@ -30,7 +30,7 @@ pub type Hearing {
 
   claim if @speaker == :player and @outcome is none and not @transcript.is_empty() {
     if calls_for_a_choice(@dispute, @transcript) {
-      @is_waiting or any answer: Answer { @speech == answer.words(@transcript) }
+      @is_waiting or any answer: Answer { answer.words(@dispute, @transcript) == @speech }
     } else {
       not @is_waiting and @speech == retort(@dispute, @transcript)
     }
@@ -86,9 +86,13 @@ fn calls_for_a_choice(dispute: Dispute, transcript: [Line]) -> Bool {
   dispute.round() is :appeal and dispute.outcome(transcript) is none
 }
 
+pub fn Hearing.can_choose(self, answer: Answer) -> Bool {
+  @is_waiting and answer.words(@dispute, @transcript) is not none
+}
+
 pub fn Hearing.choose(edit self, answer: Answer) {
-  claim if old @is_waiting {
-    identical(self, Hearing { ..old self, is_waiting: false, speech: answer.words(@transcript) })
+  claim if old @is_waiting and answer.words(@dispute, @transcript) is some(speech) {
+    identical(self, Hearing { ..old self, is_waiting: false, speech })
   } else {
     identical(self, old self)
   }
@@ -96,7 +100,7 @@ pub fn Hearing.choose(edit self, answer: Answer) {
   claim never panics
 
   if not @is_waiting { return }
-  @speech = answer.words(@transcript)
+  @speech = answer.words(@dispute, @transcript) else return
   @is_waiting = false
 }
 

@@ -1,29 +1,39 @@
 // Each honor is a star. They go only to a winner, and like the verdict come from the transcript.
-import ./disputes { Dispute }
+import ./disputes { Dispute, Round }
+import ./quotations { unspent_keepsakes }
 import ./transcript { Line }
 
-pub table Honor | label: Str {
-  victory       | "Win the dispute"
-  collector     | "Win with two keepsakes"
-  spotless      | "Win with no black mark, and three drops of oil left"
+pub type Honor = victory | collector | spotless
+
+pub table honor_label(round: Round, honor: Honor) -> Str {
+  :first  | :victory   => "Win the dispute"
+  :first  | :collector => "Win with two keepsakes"
+  :first  | :spotless  => "Win with no black mark, and three drops of oil left"
+  :appeal | :victory   => "Win the appeal"
+  :appeal | :collector => "Win with two unspent keepsakes"
+  :appeal | :spotless  => "Win with no black mark"
 }
 
 pub fn Honor.is_earned(self, dispute: Dispute, lines: [Line]) -> Bool {
   spec is_won = dispute.outcome(lines) is some(:won)
   spec meanings = dispute.record(lines).meanings
   claim result
-    == (is_won and match self {
-      :victory => true
-      :collector => dispute.record(lines).keepsakes(dispute.demands).size >= 2
-      :spotless => dispute.oil_left(lines) >= 3 and not meanings.has(some(:accuses))
+    == (is_won and match (dispute.round(), self) {
+      (_, :victory) => true
+      (:first, :collector) => dispute.record(lines).keepsakes(dispute.demands).size >= 2
+      (:first, :spotless) => dispute.oil_left(lines) >= 3 and not meanings.has(some(:accuses))
+      (:appeal, :collector) => unspent_keepsakes(dispute, lines).size >= 2
+      (:appeal, :spotless) => not meanings.has(some(:accuses))
     })
 
   if dispute.outcome(lines) is not some(:won) { return false }
   record = dispute.record(lines)
+  is_appeal = dispute.round() is :appeal
   match self {
     :victory => true
+    :collector if is_appeal => unspent_keepsakes(dispute, lines).size >= 2
     :collector => record.keepsakes(dispute.demands).size >= 2
-    :spotless => record.black_marks() == 0 and dispute.oil_left(lines) >= 3
+    :spotless => record.black_marks() == 0 and (is_appeal or dispute.oil_left(lines) >= 3)
   }
 }
 

@@ -8,6 +8,7 @@ import ../playing {
   begin_quarrel, caption, is_over, is_prize_with_heron, is_rival_speaking, wait_until,
 }
 import ../rules/clauses { Point }
+import ../rules/honors { honor_label }
 import ../rules/judge { Outcome }
 
 with test_tabs
@@ -181,7 +182,8 @@ fn play_and_check(quarrel: Quarrel, style: Style) -> Clerk {
   check_decree(tab, outcome, quarrel.rival)
   check_reasons(tab, clerk, quarrel.rival)
   check_transcript(tab, clerk, quarrel.rival, heron_lines)
-  expect tab.texts(css(".honors .earned")) == clerk.honors().map(honor => copy honor.label)
+  expect tab.texts(css(".honors .earned"))
+    == clerk.honors().map(honor => copy honor_label(clerk.round, honor))
   expect tab.is_visible("Next dispute") == (outcome is :won and quarrel is not :moon)
   tab.click("All disputes")
   expect tab.texts(css(".demands li")) == clerk.demands.map(it => "{heading(it)} …{it.gist}")

@@ -28,7 +28,7 @@ pub view Playbill() {
       <h3>"Make {game.quarrel.rival} say it"</h3>
       <Demands demands={game.quarrel.dispute().demands} held={[]}/>
       <p class="lesson">{lesson(game.quarrel)}</p>
-      <HonorsOnOffer/>
+      <HonorsOnOffer round={:first}/>
       <button class="primary big" on.click={game.begin()}>"Begin the hearing"</button>
     </tabs.Panel>
   </main>

@@ -1,7 +1,8 @@
 // The stars that a hearing earned, and the best so far.
 import icons { Icon }
+import ../rules/disputes { Round }
 import ../rules/hearing { Hearing }
-import ../rules/honors { Honor }
+import ../rules/honors { Honor, honor_label }
 
 pub view Honors(hearing: Hearing) {
   <ul class="honors">
@@ -12,17 +13,17 @@ pub view Honors(hearing: Hearing) {
         <span role="img" aria-label={if is_earned { "Earned" } else { "Missed" }}>
           <Icon name={icons.star}/>
         </span>
-        {honor.label}
+        {honor_label(hearing.dispute.round(), honor)}
       </li>
     }
   </ul>
 }
 
 // What each star is for.
-pub view HonorsOnOffer() {
+pub view HonorsOnOffer(round: Round) {
   <ul class="honors" aria-label="Stars">
     for honor in Honor.all {
-      <li><span><Icon name={icons.star}/></span>{honor.label}</li>
+      <li><span><Icon name={icons.star}/></span>{honor_label(round, honor)}</li>
     }
   </ul>
 }
