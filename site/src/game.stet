@@ -1,27 +1,45 @@
 // The page's state: which quarrel is on stage, and how far its hearing has got.
 import ./disputes/quarrels { Quarrel }
+import ./rules/answers { Answer }
+import ./rules/disputes { Round }
 import ./rules/hearing { Hearing }
 import ./rules/honors { stars_earned }
 import ./rules/pacing { time_to_next_word }
 import ./saved
 import ./sound
 
+// An interruption that comes late would land on an answer, so none is taken for this long.
+const answer_delay = 500ms
+
 pub var quarrel = Quarrel.goat
 
 // This is none while the playbill is showing.
 pub var current: Hearing? = none
 pub var is_paused = false
+var has_delay_passed = false
 
 pub live is_in_session = @current is some(open) and open.outcome is none
+pub live is_appeal = @current is some(open) and open.dispute.round() is :appeal
+live is_waiting = @current is some(open) and open.is_waiting
+pub live is_taking_answers = @is_waiting and @has_delay_passed and not @is_paused
 live position = @current.map(open => (open.transcript.size, open.spoken))
 
 task perform {
-  run while @is_in_session and not @is_paused
+  run while @is_in_session and not @is_paused and not @is_waiting
   restart on @position, saved.pace
 
   delay = time_to_next_word(@current else return, saved.pace) else return
   await sleep(delay)
   advance()
+}
+
+task delay_answers {
+  restart on @is_waiting
+
+  @has_delay_passed = false
+  if not @is_waiting { return }
+  await sleep(answer_delay)
+  @has_delay_passed = true
 }
 
 task play_along {
@@ -43,8 +61,8 @@ pub fn show_playbill(chosen: Quarrel) {
   @is_paused = false
 }
 
-pub fn begin() {
-  dispute = @quarrel.dispute()
+pub fn begin(round: Round) {
+  dispute = @quarrel.dispute(round)
   complaint = dispute.complaints[Random.below(dispute.complaints.size)]
   @current = Hearing(dispute, complaint)
   sound.tune_up()
@@ -54,12 +72,16 @@ pub fn begin() {
 fn advance() {
   if edit @current is some(open) { open.advance() }
   if @current is some(closed) and closed.outcome is not none {
-    saved.award(@quarrel, stars_earned(closed.dispute, closed.transcript))
+    saved.award(@quarrel, closed.dispute.round(), stars_earned(closed.dispute, closed.transcript))
   }
 }
 
 pub fn interrupt() {
   if edit @current is some(open) { open.interrupt() }
+}
+
+pub fn choose(answer: Answer) {
+  if @is_taking_answers and edit @current is some(open) { open.choose(answer) }
 }
 
 pub fn ask_for_word() {

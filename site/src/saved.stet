@@ -2,6 +2,7 @@
 import json { Json }
 import storage
 import ./disputes/quarrels { Quarrel }
+import ./rules/disputes { Round }
 import ./rules/pacing { Pace }
 
 data Saved { pace: Pace = :lively, is_muted: Bool = false, stars: Map<Text, Int> = Map() }
@@ -16,10 +17,19 @@ pub fn set_pace(chosen: Pace) { @slot.change(it => it.pace = chosen) }
 
 pub fn set_muted(is_on: Bool) { @slot.change(it => it.is_muted = is_on) }
 
-pub fn best_stars(quarrel: Quarrel) -> Int { @slot.value.stars.get(quarrel.name) else 0 }
+fn star_key(quarrel: Quarrel, round: Round) -> Text {
+  if round is :first { quarrel.name } else { "{quarrel.name} appeal" }
+}
+
+pub fn best_stars(quarrel: Quarrel, round: Round) -> Int {
+  @slot.value.stars.get(star_key(quarrel, round)) else 0
+}
+
+pub fn can_appeal(quarrel: Quarrel) -> Bool { best_stars(quarrel, :first) > 0 }
 
 // The comparison is inside the change, since another tab may have saved more than this one knows.
-pub fn award(quarrel: Quarrel, stars: Int) {
+pub fn award(quarrel: Quarrel, round: Round, stars: Int) {
   if stars == 0 { return }
-  @slot.change(it => it.stars[quarrel.name] = max(stars, it.stars.get(quarrel.name) else 0))
+  name = star_key(quarrel, round)
+  @slot.change(it => it.stars[name] = max(stars, it.stars.get(name) else 0))
 }

@@ -75,6 +75,15 @@ button.primary:hover { background: #b93322 }
 #interrupt { flex: 1; max-width: 22rem; font-size: 1.6rem; font-style: italic }
 #interrupt.waiting { background: #4a2a20; box-shadow: none; color: #c9ae8e; translate: 0 3px }
 
+.choices { display: grid; flex: 1; grid-template-columns: repeat(3, minmax(0, 1fr)); gap: 0.6rem; max-width: 44rem; outline: none }
+.choices button.big { flex-direction: column; gap: 0; padding: 0.2rem; line-height: 1.15; white-space: normal }
+.choices button:enabled { border-color: var(--gold); background: #4d2013 }
+.choices small { font-size: 0.9rem; font-style: italic; font-weight: 400 }
+.choices kbd kbd { border: 1px solid #7a5238; background: #26150f; color: var(--cream) }
+
+/* The buttons are as high as the answers that take their place, so that nothing moves. */
+.appeal .controls .big { height: 3.4rem }
+
 .buttons { display: flex; flex-wrap: wrap; gap: 0.5rem }
 .buttons > * { flex: auto }
 

@@ -33,6 +33,9 @@
 .paper h3 { padding-top: 0.6rem; border-top: 1px solid #6b4c3540; color: var(--red) }
 .paper .hint { color: var(--faded-ink); font-size: 0.9rem; font-style: italic }
 .briefing > .big { margin-top: auto }
+.appeal-offer { display: grid; gap: 0.5rem; margin-top: 0.3rem; font-size: 0.9rem }
+.appeal-offer h3 { display: flex; align-items: center; justify-content: space-between }
+.appeal-offer .stars { font-size: 0.9rem }
 
 .demands { display: grid; gap: 0.45rem }
 .demands li { display: flex; align-items: center; gap: 0.6rem; margin: 0; line-height: 1.15 }

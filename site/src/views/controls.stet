@@ -2,21 +2,37 @@
 import widgets/dialog
 import widgets/shortcuts { Command, KeyCaps }
 import ../game
+import ../rules/answers { Answer }
+import ../rules/hearing { Hearing }
 import ../saved
+import ./choices { Choices, key_for }
 
-pub type Control = interrupt | next_word | pause
+pub type Control = interrupt | next_word | pause | choose(Answer)
 
-pub const commands: List<Command<Control>> = [
+const hearing_commands: List<Command<Control>> = [
   Command { id: :interrupt, label: "Interrupt", keys: "space" },
   Command { id: :next_word, label: "Next word, if the pace is untimed", keys: "n" },
   Command { id: :pause, label: "Pause", keys: "p" },
 ]
+
+const answer_commands: List<Command<Control>> = Answer.all.map(answer => Command {
+  id: Control.choose(answer),
+  label: answer.label,
+  keys: key_for(answer),
+})
+
+pub live commands = if game.is_appeal {
+  hearing_commands + answer_commands
+} else {
+  hearing_commands
+}
 
 pub fn run(control: Control) {
   match control {
     :interrupt => game.interrupt()
     :next_word => game.ask_for_word()
     :pause => game.pause()
+    :choose(answer) => game.choose(answer)
   }
 }
 
@@ -25,24 +41,12 @@ pub fn press(event: PointerEvent) {
   if event.button == 0 { game.interrupt() }
 }
 
-pub view Controls(is_ready: Bool) {
+pub view Controls(hearing: Hearing) {
   <div class="controls">
-    <button
-      id="interrupt"
-      class="primary big"
-      class.waiting={not is_ready}
-      autofocus
-      on.pointerdown={press(event)}
-      on.keydown.enter={if event.repeat { event.prevent_default() }}
-      on.click={
-        // A click with no count comes from a key or a screen reader, so no pointer went down.
-        if event.click_count == 0 { game.interrupt() }
-      }
-    >
-      "Interrupt!"
-    </button>
-    if saved.pace is :untimed {
-      <button class="big" on.click={game.ask_for_word()}>"Next word"</button>
+    if hearing.is_waiting {
+      <Choices hearing={hearing}/>
+    } else {
+      <SpeechButtons is_ready={hearing.can_interrupt()}/>
     }
     <p class="keys wide-only">
       <KeyCaps keys="space"/>
@@ -54,10 +58,30 @@ pub view Controls(is_ready: Bool) {
   </div>
 }
 
+view SpeechButtons(is_ready: Bool) {
+  <button
+    id="interrupt"
+    class="primary big"
+    class.waiting={not is_ready}
+    autofocus
+    on.pointerdown={press(event)}
+    on.keydown.enter={if event.repeat { event.prevent_default() }}
+    on.click={
+      // A click with no count comes from a key or a screen reader, so no pointer went down.
+      if event.click_count == 0 { game.interrupt() }
+    }
+  >
+    "Interrupt!"
+  </button>
+  if saved.pace is :untimed {
+    <button class="big" on.click={game.ask_for_word()}>"Next word"</button>
+  }
+}
+
 pub view Recess() {
   <dialog.Dialog class="paper" aria-label="Recess" on.close={game.resume()}>
     <h2>"The court is in recess"</h2>
-    <shortcuts.Sheet commands={commands}/>
+    <shortcuts.Sheet commands={@commands}/>
     <div class="buttons">
       <button class="primary" autofocus on.click={game.resume()}>"Carry on"</button>
       <button on.click={game.show_playbill(game.quarrel)}>"Drop the dispute"</button>

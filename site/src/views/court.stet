@@ -14,12 +14,12 @@ import ./slate { Slate }
 pub view Court(hearing: Hearing) {
   record = hearing.dispute.record(hearing.transcript)
 
-  <main class="court">
+  <main class="court" class.appeal={game.is_appeal}>
     <Theatre quarrel={game.quarrel} scene={scene_of(hearing, record)} on.pointerdown={press(event)}>
       <RivalCaption hearing={hearing} record={record}/>
       <PlayerCaption hearing={hearing}/>
     </Theatre>
-    <Controls is_ready={hearing.can_interrupt()}/>
+    <Controls hearing={hearing}/>
     <Slate hearing={hearing} record={record} rival_name={game.quarrel.rival}/>
   </main>
 }

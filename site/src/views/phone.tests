@@ -1,5 +1,6 @@
 // A hearing on a phone, which is measured in Chromium.
 import test_tabs { BoundingBox, BrowserTab, css, open_blank_tab, wait }
+import ../appealing { a_star_for_each, visit_with }
 import ../disputes/quarrels { Quarrel }
 import ../disputes/rulings { AnswerKey, split_reaction }
 import ../playing { caption, is_over, is_rival_speaking, wait_until }
@@ -186,7 +187,7 @@ test "the pace's name has as much room on a phone as in a large window" {
 test "no button covers the playbill's text" {
   set_time_limit(120s)
   tab = open_blank_tab()
-  tab.visit("/")
+  visit_with(tab, each(a_star_for_each, "\{}"))
   for screen in phones[..] + [Screen { width: 1280, height: 600 }] {
     tab.resize(screen.width, screen.height)
     texts = tab.bounding_boxes(css(".briefing :is(h2, h3, p, li)"))

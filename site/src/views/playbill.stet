@@ -29,9 +29,28 @@ pub view Playbill() {
       <Demands demands={game.quarrel.dispute().demands} held={[]}/>
       <p class="lesson">{lesson(game.quarrel)}</p>
       <HonorsOnOffer round={:first}/>
-      <button class="primary big" on.click={game.begin()}>"Begin the hearing"</button>
+      <button class="primary big" on.click={game.begin(:first)}>"Begin the hearing"</button>
+      if saved.can_appeal(game.quarrel) { <AppealOffer/> }
     </tabs.Panel>
   </main>
+}
+
+view AppealOffer() {
+  <section class="appeal-offer">
+    <h3>"The appeal" <Stars count={saved.best_stars(game.quarrel, :appeal)}/></h3>
+    <button class="big" on.click={game.begin(:appeal)}>"Hear the appeal"</button>
+    <p>
+      "The same demands, with new arguments and only "
+      "{game.quarrel.dispute(:appeal).full_lamp()} drops of oil. After each speech, you choose "
+      "the heron's answer."
+    </p>
+    <p>
+      <b>"Prod"</b>" for an argument, unless tempers are high. "
+      <b>"Flatter"</b>" for a chance at a keepsake. Both backfire just after you've won a demand. "
+      <b>"Read back"</b>" spends a keepsake, and always gets an argument."
+    </p>
+    <HonorsOnOffer round={:appeal}/>
+  </section>
 }
 
 view Programme() {
@@ -48,7 +67,7 @@ view Programme() {
         <g class="shadows" transform="scale(-1 1)"><Rival quarrel={quarrel}/></g>
       </svg>
       <b>{quarrel.title}</b>
-      <Stars count={saved.best_stars(quarrel)}/>
+      <Stars count={saved.best_stars(quarrel, :first)}/>
     }
   </tabs.Tabs>
 }

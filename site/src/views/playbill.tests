@@ -1,5 +1,7 @@
 // Each quarrel on the playbill is played through in the page, with the trick that it teaches.
-import test_tabs { css, open_tab }
+import test_tabs { css, open_blank_tab, open_tab }
+import ../appealing { visit_with }
+import ../disputes/quarrels { Quarrel }
 import ../playing { begin_quarrel, play, wait_for }
 
 with test_tabs
@@ -12,6 +14,21 @@ test "the playbill gives the goat's lesson, and says what each star is for" {
     "Win with two keepsakes",
     "Win with no black mark, and three drops of oil left",
   ]
+}
+
+test "a browser with old stars keeps its settings, and is offered just that dispute's appeal" {
+  tab = open_blank_tab()
+  visit_with(tab, `{"pace":"gentle","is_muted":true,"stars":{"goat":2}}`)
+  expect tab.value("Pace") == "gentle" and tab.attribute("Mute", "aria-pressed") == "true"
+  expect tab.count(css("[aria-selected=true] .earned")) == 2
+  expect tab.name_of(css(".appeal-offer .stars")) == "0 of 3 stars"
+  expect tab.has_text(css(".appeal-offer"), "only 9 drops of oil")
+  expect tab.texts(css(".appeal-offer .honors li"))
+    == ["Win the appeal", "Win with two unspent keepsakes", "Win with no black mark"]
+  for quarrel in Quarrel.all {
+    tab.click(css("[role=tab] b", text: quarrel.title))
+    expect tab.is_visible("Hear the appeal") == (quarrel is :goat)
+  }
 }
 
 const teapot_cues: List<Str> = [

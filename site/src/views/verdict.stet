@@ -1,5 +1,6 @@
 // The last screen: the verdict, its reasons and the transcript.
 import ../game
+import ../rules/disputes { Round }
 import ../rules/findings { Finding, findings_of }
 import ../rules/hearing { Hearing }
 import ../rules/judge { Outcome }
@@ -38,7 +39,7 @@ pub view Verdict(hearing: Hearing, outcome: Outcome) {
     <aside class="paper">
       <h2>"The verdict"</h2>
       <Honors hearing={hearing}/>
-      <WaysOn is_won={is_won}/>
+      <WaysOn is_won={is_won} round={hearing.dispute.round()}/>
       <h3>"The judge's reasons"</h3>
       <ul class="findings">
         for at, finding in findings_of(record, hearing.dispute.demands) key at {
@@ -50,14 +51,17 @@ pub view Verdict(hearing: Hearing, outcome: Outcome) {
   </main>
 }
 
-view WaysOn(is_won: Bool) {
+view WaysOn(is_won: Bool, round: Round) {
   next = if is_won { game.quarrel.next() } else { none }
 
   if next is some(quarrel) {
     <button class="primary big" on.click={game.show_playbill(quarrel)}>"Next dispute"</button>
   }
+  if is_won and round is :first {
+    <button class="big" on.click={game.begin(:appeal)}>"Hear the appeal"</button>
+  }
   <div class="buttons">
-    <button class.primary={next is none} on.click={game.begin()}>"Argue it again"</button>
+    <button class.primary={next is none} on.click={game.begin(round)}>"Argue it again"</button>
     <button on.click={game.show_playbill(game.quarrel)}>"All disputes"</button>
   </div>
 }

@@ -96,6 +96,24 @@ test "a win leads on to the next dispute" {
   expect tab.texts(css(".briefing h2")) == ["The Borrowed Teapot"]
 }
 
+test "a winning verdict offers the appeal, which starts afresh" {
+  tab = begin_hearing()
+  _ = play(tab, goat_cues)
+  tab.click("Hear the appeal")
+  expect tab.count(css(".demands li")) == 3 and tab.count(css(".demands .held")) == 0
+  expect ["oil", "marks"].map(gauge => tab.name_of(css(".{gauge} .pips"))) == ["9 of 9", "0 of 2"]
+}
+
+test "a first hearing never waits or repeats the heron's line, and losing it earns no appeal" {
+  tab = begin_hearing()
+  expect play(tab, []).size == 10
+  answers = tab.texts(css(".by-player .line"))
+  for at in 1..answers.size { expect answers[at] != answers[at - 1] }
+  expect not tab.is_visible("Hear the appeal")
+  tab.click("All disputes")
+  expect not tab.is_visible("Hear the appeal")
+}
+
 test "a win in one tab doesn't undo what another saved during its hearing" {
   set_time_limit(120s)
   slower = begin_hearing()

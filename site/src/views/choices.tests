@@ -1,0 +1,82 @@
+import test_tabs { BrowserTab, css, wait }
+import ../appealing {
+  begin_appeal, button_for, catch_speech, choose, cut_short, heron_says, is_waiting, let_finish,
+}
+import ../playing { begin_hearing, is_rival_speaking, wait_until }
+
+with test_tabs
+
+// The first speech has just been caught.
+fn at_first_choice() -> BrowserTab {
+  tab = begin_appeal(:goat)
+  _ = catch_speech(tab)
+  tab
+}
+
+fn forecasts(tab: BrowserTab) -> List<Text> { tab.texts(css(".choices small")) }
+
+test "each answer says what the rival will do" {
+  tab = at_first_choice()
+  expect tab.texts(css(".choices b")) == ["1 Prod", "2 Flatter", "3 Read back"]
+  expect forecasts(tab)
+    == ["He'll try to take it back", "He'll accuse you", "Needs an unspent keepsake"]
+  choose(tab, :prod)
+  _ = cut_short(tab)
+  expect forecasts(tab)[..2] == ["He'll argue", "He'll risk a keepsake"]
+  choose(tab, :flatter)
+  _ = catch_speech(tab)
+  expect forecasts(tab) == ["He'll only bluster", "He'll risk a keepsake", "He'll argue"]
+}
+
+test "an answer is chosen by its key, or by Enter on its button, but not in the first half second" {
+  (key, ruling) = each(("1", "Taken back"), ("2", "Accusation"), ("enter", "Taken back"))
+  tab = at_first_choice()
+  wait(499ms)
+  tab.press(key)
+  expect is_waiting(tab) and tab.is_disabled(button_for(:prod))
+  wait(1ms)
+  if key == "enter" { tab.press("tab") }
+  tab.press(key)
+  _ = let_finish(tab)
+  expect tab.texts(css(".bench b")) == [ruling]
+
+  // Every wait has its own half second.
+  wait(499ms)
+  tab.press("1")
+  expect is_waiting(tab)
+}
+
+test "a press that goes down too soon chooses nothing when it comes up" {
+  tab = at_first_choice()
+  wait(400ms)
+  tab.point_at(css(".choices"), 20.0, 20.0)
+  tab.pointer_down()
+  wait(200ms)
+  tab.pointer_up()
+  expect is_waiting(tab)
+}
+
+test "Space, the stage, N and a late Enter never choose, and nor does a key during a pause" {
+  tab = at_first_choice()
+  wait(1s)
+  tab.press("enter")
+  tab.click(css(".theatre"))
+  for key in ["space", "shift+space", "n"] { tab.press_in(button_for(:prod), key) }
+  tab.press("p")
+  tab.press("1")
+  tab.click("Carry on")
+  wait(1m)
+  expect is_waiting(tab) and heron_says(tab) == ""
+  tab.press("1")
+  wait_until(() => is_rival_speaking(tab))
+  expect tab.is_focused("Interrupt!")
+}
+
+test "the answers' keys are listed in an appeal's recess, and not in a first hearing's" {
+  is_appeal = each(true, false)
+  tab = if is_appeal { begin_appeal(:goat) } else { begin_hearing() }
+  tab.press("p")
+  expect tab.has_text(css("dialog"), "Read back") == is_appeal
+}
+
+test "random clicks break no appeal" { at_first_choice().run_random_steps(60) }
