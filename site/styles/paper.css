@@ -54,7 +54,18 @@
 }
 
 .held .seal { border: 0; background: var(--jade); color: white; animation: stamp 0.3s }
-.keepsakes { color: var(--jade) }
+.keepsakes, .unspent { color: var(--jade) }
+
+.spent {
+  padding: 0 0.3em;
+  border: 1px solid;
+  border-radius: 3px;
+  color: var(--faded-ink);
+  font-size: 0.65rem;
+  font-weight: 700;
+  letter-spacing: 0.06em;
+  text-transform: uppercase;
+}
 
 .paper .gauges { display: grid; grid-template-columns: 1fr; gap: 0.6rem; margin-top: auto }
 .gauges > div { display: flex; flex-wrap: wrap; align-items: center; justify-content: space-between }

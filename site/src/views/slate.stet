@@ -3,22 +3,34 @@ import icons { Icon }
 import ../rules/clauses { Point }
 import ../rules/hearing { Hearing }
 import ../rules/judge { Record, marks_to_lose }
+import ../rules/quotations { spent_points }
 import ../rules/rival { hottest_temper, temper }
 import ./ruling { kind_label }
 
 pub view Slate(hearing: Hearing, record: Record, rival_name: Str) {
   dispute = hearing.dispute
   keepsakes = record.keepsakes(dispute.demands)
+  is_appeal = dispute.round() is :appeal
+  spent: List<Point> = if is_appeal { spent_points(dispute, hearing.transcript) } else { [] }
 
   <aside class="paper">
     <h2>"Make {rival_name} say it"</h2>
     <Demands demands={dispute.demands} held={record.concessions()}/>
-    <h3>"Keepsakes"</h3>
+    <h3>
+      "Keepsakes"
+      if is_appeal {
+        ": " <b class="unspent">"{keepsakes.count(point => not spent.has(point))} unspent"</b>
+      }
+    </h3>
     if keepsakes.is_empty() {
       <p class="hint">"Anything else that you catch is yours to keep."</p>
     }
     <ul class="keepsakes">
-      for point in keepsakes key point.gist { <li>"…{point.gist}"</li> }
+      for point in keepsakes key point.gist {
+        <li>
+          "…{point.gist}" if spent.has(point) { <SpentMark/> }
+        </li>
+      }
     </ul>
     <dl class="gauges">
       <Gauge
@@ -55,6 +67,8 @@ pub view Demands(demands: [Point], held: [Point]) {
     }
   </ul>
 }
+
+pub view SpentMark() { " " <small class="spent">"Spent"</small> }
 
 view Gauge(name: Literal, label: Str, level: Int, most: Int, children: view()) {
   <div class={name}>

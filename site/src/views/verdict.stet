@@ -1,12 +1,15 @@
 // The last screen: the verdict, its reasons and the transcript.
 import ../game
+import ../rules/clauses { Point }
 import ../rules/disputes { Round }
 import ../rules/findings { Finding, findings_of }
 import ../rules/hearing { Hearing }
 import ../rules/judge { Outcome }
+import ../rules/quotations { spent_points }
 import ../rules/transcript { Line }
 import ../stage/theatre { Scene, Theatre }
 import ./minutes { Minutes }
+import ./slate { SpentMark }
 import ./stars { Honors }
 
 table pronouncement(outcome: Outcome) -> Str {
@@ -17,6 +20,7 @@ table pronouncement(outcome: Outcome) -> Str {
 
 pub view Verdict(hearing: Hearing, outcome: Outcome) {
   record = hearing.dispute.record(hearing.transcript)
+  spent = spent_points(hearing.dispute, hearing.transcript)
   is_won = outcome is :won
   scene = Scene {
     player: if is_won { :proud } else { :slumped },
@@ -43,7 +47,7 @@ pub view Verdict(hearing: Hearing, outcome: Outcome) {
       <h3>"The judge's reasons"</h3>
       <ul class="findings">
         for at, finding in findings_of(record, hearing.dispute.demands) key at {
-          <Reason finding={finding} lines={hearing.transcript}/>
+          <Reason finding={finding} lines={hearing.transcript} spent={spent}/>
         }
       </ul>
     </aside>
@@ -66,7 +70,7 @@ view WaysOn(is_won: Bool, round: Round) {
   </div>
 }
 
-view Reason(finding: Finding, lines: [Line]) {
+view Reason(finding: Finding, lines: [Line], spent: [Point]) {
   <li class.upheld={finding is :binding(_, _)}>
     <b>
       match finding {
@@ -76,6 +80,7 @@ view Reason(finding: Finding, lines: [Line]) {
         :accused(_) => "You stand accused."
       }
     </b>
+    if finding is :binding(point, _) and spent.has(point) { <SpentMark/> }
     if finding is :binding(_, at) | :withdrawn(_, at) | :accused(at) {
       <p class="hint">"Line {at + 1}: " <q>{lines[at].text()}</q></p>
     }

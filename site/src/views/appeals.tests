@@ -1,0 +1,124 @@
+// Appeals, played in the page from their first speech to their verdict.
+import test_tabs { BrowserTab, css, wait }
+import ../appealing {
+  begin_appeal, button_for, catch_speech, choose, cut_short, decree, heron_says, is_waiting,
+  let_finish,
+}
+import ../disputes/rulings { split_reaction }
+import ../playing { caption }
+import ../rules/answers { Answer }
+
+with test_tabs
+
+fn lit(tab: BrowserTab, gauge: Str) -> Int { tab.count(css(".{gauge} .lit")) }
+
+fn demands_held(tab: BrowserTab) -> Int { tab.count(css(".demands .held")) }
+
+fn catch_after(tab: BrowserTab, answer: Answer) -> Text {
+  choose(tab, answer)
+  catch_speech(tab)
+}
+
+fn stop_a_retraction(tab: BrowserTab) {
+  choose(tab, :prod)
+  _ = cut_short(tab)
+  expect tab.texts(css(".swallowed s")).last() is some("withdrawn" | "lie" | "mistake")
+}
+
+// Two demands stand, and the temper is 4.
+fn at_boiling_point() -> BrowserTab {
+  tab = begin_appeal(:goat)
+  _ = catch_speech(tab)
+  stop_a_retraction(tab)
+  _ = catch_after(tab, :prod)
+  stop_a_retraction(tab)
+  expect (demands_held(tab), lit(tab, "temper")) == (2, 4)
+  tab
+}
+
+test "an appeal waits at any pace, and a prod after a concession brings its retraction" {
+  tab = begin_appeal(:goat)
+  caught = catch_speech(tab)
+  tab.type("Pace", "Furious")
+  wait(1m)
+  expect tab.is_disabled(button_for(:read_back))
+  tab.press("3")
+  wait(1m)
+  expect is_waiting(tab) and caption(tab) == caught and heron_says(tab) == ""
+
+  choose(tab, :prod)
+  tab.type("Pace", "Untimed")
+  expect let_finish(tab).ends_with("! My foolish promise about the goat is hereby withdrawn!")
+  expect (demands_held(tab), lit(tab, "temper"), lit(tab, "oil")) == (0, 0, 7)
+  _ = catch_after(tab, :prod)
+  expect demands_held(tab) == 1
+}
+
+test "flattery after a concession brings an accusation, and the second loses with no wait" {
+  tab = begin_appeal(:goat)
+  _ = catch_speech(tab)
+  choose(tab, :flatter)
+  _ = let_finish(tab)
+  expect (lit(tab, "marks"), lit(tab, "temper")) == (1, 0)
+  _ = catch_after(tab, :prod)
+  choose(tab, :flatter)
+  _ = let_finish(tab)
+  expect not is_waiting(tab)
+  expect decree(tab) == "The judge finds for Farmer Burdock."
+  expect tab.texts(css(".by-player .line")).last()
+    is some("That is an outrage." | "I can explain, Judge.")
+
+  tab.click("Argue it again")
+  expect lit(tab, "oil") == 9
+  _ = catch_speech(tab)
+  expect is_waiting(tab)
+}
+
+test "a prod at a high temper gets only bluster, and letting that finish gets an argument" {
+  tab = at_boiling_point()
+  choose(tab, :prod)
+  bluster = let_finish(tab)
+  expect bluster.contains("You are an umbrella") or bluster.contains("Your beak is longer")
+  expect lit(tab, "temper") == 2
+  _ = catch_after(tab, :prod)
+  expect lit(tab, "oil") == 3
+  expect decree(tab) == "The judge finds for you!"
+  expect tab.texts(css(".honors .earned")) == ["Win the appeal", "Win with no black mark"]
+  expect not tab.is_visible("Hear the appeal")
+}
+
+test "reading back gets an argument at any temper, and two keepsakes to spare earn a third star" {
+  tab = at_boiling_point()
+  var caught = List<Text>()
+  for _ in 0..3 { caught.push(catch_after(tab, :flatter)) }
+  keepsakes = tab.texts(css(".keepsakes li"))
+  expect keepsakes.size == 3 and tab.texts(css(".unspent")) == ["3 unspent"]
+
+  choose(tab, :read_back)
+  statement = split_reaction(caught[0]).1.strip_suffix("—") else never
+  expect heron_says(tab) == "You said yourself, “{statement}”."
+  expect tab.texts(css(".keepsakes li")) == ["{keepsakes[0]} Spent", keepsakes[1], keepsakes[2]]
+  expect tab.texts(css(".unspent")) == ["2 unspent"]
+  _ = catch_speech(tab)
+  expect lit(tab, "oil") == 1
+
+  expect decree(tab) == "The judge finds for you!"
+  expect tab.count(css(".honors .earned")) == 3
+  expect tab.texts(css(".findings q"))[3..] == caught
+  expect tab.texts(css(".findings .spent + p q")) == caught[..1]
+  tab.reload()
+  expect tab.name_of(css(".appeal-offer .stars")) == "3 of 3 stars"
+  expect tab.name_of(css("[aria-selected=true] .stars")) == "1 of 3 stars"
+}
+
+test "reading back after a concession gets an argument too, and spent keepsakes earn no star" {
+  tab = begin_appeal(:goat)
+  _ = catch_speech(tab)
+  stop_a_retraction(tab)
+  for answer in [Answer.flatter, :flatter, :read_back] { _ = catch_after(tab, answer) }
+  expect demands_held(tab) == 2
+  _ = catch_after(tab, :read_back)
+  expect decree(tab) == "The judge finds for you!"
+  expect tab.texts(css(".honors .earned")) == ["Win the appeal", "Win with no black mark"]
+  expect tab.count(css(".findings .spent")) == 2
+}
