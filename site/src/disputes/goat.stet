@@ -50,6 +50,23 @@ pub const dispute = Dispute {
 
 pub const appeal = Dispute {
   ..dispute,
+  arguments: dispute.arguments + [
+    say("Nobody gets my goat", :refuses)
+      .twist(:concedes(goat), ["but you", "except you"])
+      .twist(:insults, [", you maddening bird", "and your endless squawking"]),
+    say("The goat is yours", :concedes(goat))
+      .twist(:refuses, ["to admire from afar", "to dream about"]),
+    say("I never touched your gate", :denies)
+      .twist(:concedes(gate), ["until I opened it", "before I opened it"])
+      .twist(:denies, [", or so the goat claims", ", says a lying sheep"]),
+    say("I unlatched your gate", :concedes(gate))
+      .twist(:denies, ["about as often as I bathe", "about as surely as pigs fly"]),
+    say("Your cabbages are nothing", :insults)
+      .twist(:concedes(cabbages), ["short of miraculous"])
+      .twist(:insults, ["at emptying a room", "at stunning wasps"]),
+    say("Your cabbages deserve a medal", :concedes(cabbages))
+      .twist(:insults, ["for cruelty to soup", "for ugliness"]),
+  ],
   accusations: [
     say("The one who taught my goat to swear was you", :accuses),
     say("The legs that my scarecrow eloped with were yours", :accuses),

@@ -6,11 +6,11 @@ import ./bell
 import ./teapot
 
 // Each is named for its prize.
-pub table Quarrel | title: Str                 | rival: Str | pronoun: Str {
-  goat            | "The Goat in the Cabbages" | "Farmer Burdock" | "He"
-  teapot          | "The Borrowed Teapot"      | "Madam Vetch" | "She"
+pub table Quarrel | title: Str                 | rival: Str         | pronoun: Str {
+  goat            | "The Goat in the Cabbages" | "Farmer Burdock"   | "He"
+  teapot          | "The Borrowed Teapot"      | "Madam Vetch"      | "She"
   bell            | "The Midnight Bell"        | "Mayor Cockalorum" | "He"
-  moon            | "The Missing Moon"         | "Old Sallow" | "He"
+  moon            | "The Missing Moon"         | "Old Sallow"       | "He"
 }
 
 pub fn Quarrel.next(self) -> Quarrel? { Quarrel.all.get(Int(self) + 1) }

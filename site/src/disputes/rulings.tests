@@ -17,6 +17,7 @@ const teapot_key: Str = embed "rulings/teapot.txt"
 const bell_key: Str = embed "rulings/bell.txt"
 const moon_key: Str = embed "rulings/moon.txt"
 const goat_appeal_key: Str = embed "rulings/appeals/goat.txt"
+const teapot_appeal_key: Str = embed "rulings/appeals/teapot.txt"
 const unfinished_key: Str = embed "rulings/unfinished.txt"
 
 // A line that stops on one of these concedes nothing new, and needn't be filed.
@@ -32,7 +33,7 @@ pub data AnswerKey { statements: Map<Text, Meaning> }
 pub fn AnswerKey.new(quarrel: Quarrel, round: Round = :first) -> AnswerKey {
   (first, added) = match quarrel {
     :goat => (goat_key, goat_appeal_key)
-    :teapot => (teapot_key, "")
+    :teapot => (teapot_key, teapot_appeal_key)
     :bell => (bell_key, "")
     :moon => (moon_key, "")
   }

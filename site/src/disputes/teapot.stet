@@ -59,4 +59,22 @@ pub const dispute = Dispute {
   ]),
 }
 
-pub const appeal = Dispute { ..dispute, plan: :answered(drops: 9) }
+pub const appeal = Dispute {
+  ..dispute,
+  arguments: dispute.arguments + [
+    say("I shall keep your teapot", :refuses)
+      .twist(:concedes(teapot), ["no longer"])
+      .twist(:refuses, ["than I live", "than a century"]),
+    say("I shall send you the teapot", :concedes(teapot)).twist(:refuses, ["cozy", "in spirit"]),
+    say("I did not chip the lid", :denies)
+      .twist(:concedes(lid), ["on purpose"])
+      .twist(:denies, ["or by accident", "or at all"]),
+    say("The chip in the lid is my work", :concedes(lid)).twist(:denies, ["of fiction"]),
+    say("I cannot bear your tea", :insults)
+      .twist(:concedes(tea), ["to run out"])
+      .twist(:insults, ["onto my good carpet", "into an innocent river"]),
+    say("I would walk miles for your tea", :concedes(tea))
+      .twist(:insults, ["to be abolished", "to be buried"]),
+  ],
+  plan: :answered(drops: 9),
+}

@@ -36,6 +36,15 @@ a sentence that concedes nothing
   …from a cheese
   Mud is better
   Mud is better company
+  …to admire
+  …to dream
+  …before
+  …at stunning
+  …for cruelty
+  I shall send you
+  …to run
+  I would walk
+  I would walk miles
 
 no sentence
   I will give you
@@ -198,3 +207,33 @@ no sentence
   On the eve of the show
   On the eve of the show you
   On the eve of the show you deflated
+  Nobody gets
+  …you
+  …you maddening
+  …and your endless
+  The goat
+  I never touched
+  …until I opened
+  …or so
+  …or so the goat
+  …says a lying
+  …before I opened
+  I unlatched
+  …about as often
+  …about as surely
+  …about as surely as pigs
+  …short
+  …at emptying
+  Your cabbages deserve
+  I shall keep
+  …no
+  I shall send
+  I did not chip
+  The chip
+  The chip in the lid
+  I cannot bear
+  …onto
+  …onto my good
+  …into
+  …into an innocent
+  I would
