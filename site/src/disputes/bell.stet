@@ -57,4 +57,24 @@ pub const dispute = Dispute {
   ]),
 }
 
-pub const appeal = Dispute { ..dispute, plan: :answered(drops: 9) }
+pub const appeal = Dispute {
+  ..dispute,
+  arguments: dispute.arguments + [
+    say("I will never surrender the bell", :refuses)
+      .twist(:concedes(bell), ["to anyone but you"])
+      .twist(:refuses, [", pending an endless inquiry", ", subject to my own veto"]),
+    say("I pledge to give up the bell", :concedes(bell))
+      .twist(:refuses, ["pepper", "at my own funeral"]),
+    say("I did not wake you", :denies)
+      .twist(:concedes(ringing), ["by accident", "by mistake"])
+      .twist(:denies, ["or on purpose", ", or indeed at all"]),
+    say("Waking you was my policy", :concedes(ringing))
+      .twist(:denies, ["in a forged manifesto", ", alleges the duck"]),
+    say("Your voice makes me sick", :insults)
+      .twist(:concedes(voice), ["with envy", "with jealousy"])
+      .twist(:insults, ["of those who live abroad", "of earless creatures"]),
+    say("I covet your voice", :concedes(voice))
+      .twist(:insults, ["as a burglar alarm", "for dispersing crowds"]),
+  ],
+  plan: :answered(drops: 9),
+}

@@ -67,4 +67,29 @@ pub const dispute = Dispute {
   ]),
 }
 
-pub const appeal = Dispute { ..dispute, plan: :answered(drops: 11) }
+pub const appeal = Dispute {
+  ..dispute,
+  arguments: dispute.arguments + [
+    say("You cannot have the moon", :refuses)
+      .twist(:concedes(moon), ["until teatime", "until six"])
+      .twist(:refuses, ["on doomsday", "on my deathbed"]),
+    say("I shall put the moon back", :concedes(moon))
+      .twist(:refuses, ["in my bucket", "on my menu"]),
+    say("I never fish in your pond", :denies)
+      .twist(:concedes(theft), ["without a picnic", "without a napkin"])
+      .twist(:denies, ["or with one"]),
+    say("I cast my net in your pond", :concedes(theft))
+      .twist(:denies, ["about as often as I floss", "in a sea shanty"]),
+    say("The bites in the moon are not mine", :denies)
+      .twist(:concedes(bite), ["alone"])
+      .twist(:denies, [", or even partly", "or in company"]),
+    say("I nibbled the moon", :concedes(bite))
+      .twist(:denies, ["from a birthday cake", "in a nursery rhyme"]),
+    say("You are hopeless", :insults)
+      .twist(:concedes(wits), ["at being stupid", "at being dim"])
+      .twist(:insults, ["quietly", "in moderation"]),
+    say("You have a brilliant mind", :concedes(wits))
+      .twist(:insults, ["for a decoy", ", and its owner wants it back"]),
+  ],
+  plan: :answered(drops: 11),
+}

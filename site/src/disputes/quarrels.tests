@@ -94,6 +94,21 @@ test "every cut that counts for nothing has been read, and found to concede noth
   expect filed.filter(entry => not cuts.has(entry)) == []
 }
 
+test "an appeal adds two arguments for each demand, and one of them concedes only late" {
+  quarrel = each(Quarrel.all)
+  (first, appeal) = (quarrel.dispute(), quarrel.dispute(:appeal))
+  added = appeal.arguments.filter(recipe => not first.arguments.has(recipe))
+  for point in first.demands {
+    openings = added.filter(recipe => recipe.risks(point)).map(recipe => recipe.slots[0][0].role)
+    expect openings.size == 2
+    expect openings.any(role => role is :main(:refuses | :denies | :insults))
+  }
+}
+
+test "Farmer Burdock has three accusations, for his appeal alone" {
+  expect Round.all.map(round => Quarrel.goat.dispute(round).accusations.size) == [0, 3]
+}
+
 test "a compliment that's a whole sentence counts, though the rival meant to go on" {
   words = split_words(each("You are my dearest friend after all", "You are my dearest"))
   expect understand(Quarrel.teapot.dispute().phrasebook(), words) is some(:concedes(_))

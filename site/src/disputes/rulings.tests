@@ -18,6 +18,8 @@ const bell_key: Str = embed "rulings/bell.txt"
 const moon_key: Str = embed "rulings/moon.txt"
 const goat_appeal_key: Str = embed "rulings/appeals/goat.txt"
 const teapot_appeal_key: Str = embed "rulings/appeals/teapot.txt"
+const bell_appeal_key: Str = embed "rulings/appeals/bell.txt"
+const moon_appeal_key: Str = embed "rulings/appeals/moon.txt"
 const unfinished_key: Str = embed "rulings/unfinished.txt"
 
 // A line that stops on one of these concedes nothing new, and needn't be filed.
@@ -34,11 +36,11 @@ pub fn AnswerKey.new(quarrel: Quarrel, round: Round = :first) -> AnswerKey {
   (first, added) = match quarrel {
     :goat => (goat_key, goat_appeal_key)
     :teapot => (teapot_key, teapot_appeal_key)
-    :bell => (bell_key, "")
-    :moon => (moon_key, "")
+    :bell => (bell_key, bell_appeal_key)
+    :moon => (moon_key, moon_appeal_key)
   }
 
-  source: Text = if round is :appeal and added != "" { "{first}\n{added}" } else { first }
+  source: Text = if round is :appeal { "{first}\n{added}" } else { first }
   var statements = Map<Text, Meaning>()
   for section in source.split_text("\n\n") {
     lines = section.lines()

@@ -45,6 +45,16 @@ a sentence that concedes nothing
   …to run
   I would walk
   I would walk miles
+  I will never surrender
+  …to anyone
+  I pledge to give up
+  I did not wake
+  …of those
+  …of those who live
+  …as a burglar
+  I never fish
+  I cast my net
+  I nibbled
 
 no sentence
   I will give you
@@ -237,3 +247,34 @@ no sentence
   …into
   …into an innocent
   I would
+  …pending
+  …pending an endless
+  …subject
+  …subject to my own
+  I pledge
+  I pledge to give
+  …at my own
+  …or indeed
+  Waking
+  Waking you
+  …in a forged
+  …alleges
+  Your voice
+  Your voice makes
+  Your voice makes me
+  …of earless
+  I covet
+  …for dispersing
+  I shall put
+  I shall put the moon
+  I cast
+  …in a sea
+  The bites
+  The bites in the moon
+  …or even
+  …from a birthday
+  …in a nursery
+  You have a brilliant
+  …and its owner
+  …and its owner wants
+  …and its owner wants it
