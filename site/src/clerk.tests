@@ -78,6 +78,12 @@ pub fn Clerk.move_after(self, answer: Answer) -> Move {
   }
 }
 
+// A plain way to win an appeal, which uses all three answers.
+pub fn Clerk.advice(self) -> Answer {
+  if not @unspent().is_empty() { return :read_back }
+  if @move_after(:prod) is :bluster { :flatter } else { :prod }
+}
+
 pub fn Clerk.outcome(self) -> Outcome? {
   if @accusations().size == 2 { return :disgraced }
   if @demands.all(point => @standing.has(point)) { return :won }

@@ -1,10 +1,13 @@
 // Steers a hearing in the page to a chosen speech. The rival's words follow from the transcript, so
 // the interruptions that lead there can be found by rehearsing without the page.
 import random
-import test_tabs { BrowserTab, css }
+import test_tabs { BrowserTab }
+import ./appealing { choose, heron_says }
 import ./disputes/quarrels { Quarrel }
 import ./playing { caption, is_rival_speaking, wait_until }
+import ./rules/answers { Answer }
 import ./rules/clauses { Clause, join_words }
+import ./rules/disputes { Round }
 import ./rules/grammar { understand }
 import ./rules/hearing { Hearing }
 import ./rules/rival { next_speech }
@@ -17,24 +20,29 @@ fn first_concession(phrasebook: [Clause], speech: [Text]) -> Int? {
   none
 }
 
-// Returns how many words to allow in each of the speeches before one that's wanted.
-fn rehearse(opening: Hearing, is_wanted: fn(Str) -> Bool) -> List<Int> {
-  phrasebook = opening.dispute.phrasebook()
+// How many words to allow in a speech, and what to answer if the hearing waits for that.
+data Step { count: Int, answer: Answer? }
+
+// Returns the steps that lead to a speech that's wanted, and the hearing as that speech begins.
+fn rehearse(start: Hearing, answers: [Answer], is_wanted: fn(Hearing, Str) -> Bool) -> (List<Step>, Hearing) {
+  phrasebook = start.dispute.phrasebook()
   var rng = random.new(1)
   for _ in 0..20_000 {
-    var hearing = copy opening, cuts = List<Int>()
+    var hearing = copy start, steps = List<Step>()
     loop {
       while hearing.speaker == :player and hearing.outcome is none { hearing.advance() }
       if hearing.outcome is not none { break }
       speech = next_speech(hearing.dispute, hearing.transcript)
-      if is_wanted(join_words(speech)) { return cuts }
+      if is_wanted(hearing, join_words(speech)) { return (steps, hearing) }
 
       // Cuts at random seldom land on a concession, so half of them aim for one.
       var count = 1 + rng.below(speech.size)
       if rng.below(2) == 0 { count = first_concession(phrasebook, speech) else count }
       for _ in 0..count { hearing.advance() }
       hearing.interrupt()
-      cuts.push(count)
+      answer = if hearing.is_waiting { rng.choice(answers.filter(it => hearing.can_choose(it))) } else { none }
+      if answer is some(chosen) { hearing.choose(chosen) }
+      steps.push(Step { count, answer })
     }
   }
 
@@ -42,17 +50,30 @@ fn rehearse(opening: Hearing, is_wanted: fn(Str) -> Bool) -> List<Int> {
 }
 
 // Takes a hearing that has just begun, and leaves it untimed, at the first word of a wanted speech.
-pub fn steer_to(tab: BrowserTab, quarrel: Quarrel, is_wanted: fn(Str) -> Bool) {
+pub fn steer_to(tab: BrowserTab, quarrel: Quarrel, is_wanted: fn(Str) -> Bool, round: Round = :first) {
+  _ = steer_from(tab, understudy(tab, quarrel, round), Answer.all, (_, speech) => is_wanted(speech))
+}
+
+// Returns a hearing like the one that has just begun in the page.
+pub fn understudy(tab: BrowserTab, quarrel: Quarrel, round: Round) -> Hearing {
   tab.type("Pace", "Untimed")
-  wait_until(() => tab.texts(css(".retort")).join("").ends_with("."))
-  complaint = tab.texts(css(".retort"))[0].strip_suffix(".") else never
-  for count in rehearse(Hearing(quarrel.dispute(), complaint), is_wanted) {
+  wait_until(() => heron_says(tab).ends_with("."))
+  Hearing(quarrel.dispute(round), heron_says(tab).strip_suffix(".") else never)
+}
+
+// The page has to have the same transcript as `start`, and ends with that of the result. In an
+// appeal, the heron keeps to these answers.
+pub fn steer_from(tab: BrowserTab, start: Hearing, answers: [Answer], is_wanted: fn(Hearing, Str) -> Bool) -> Hearing {
+  (steps, reached) = rehearse(start, answers, is_wanted)
+  for step in steps {
     wait_until(() => is_rival_speaking(tab))
-    for _ in 1..count { tab.press("n") }
+    for _ in 1..step.count { tab.press("n") }
     tab.press("space")
+    if step.answer is some(answer) { choose(tab, answer) }
   }
 
   wait_until(() => is_rival_speaking(tab))
+  reached
 }
 
 // At the untimed pace, asks for words until the rival's latest are these.

@@ -7,6 +7,8 @@ import ../appealing {
 import ../disputes/rulings { split_reaction }
 import ../playing { caption }
 import ../rules/answers { Answer }
+import ../rules/hearing { Hearing }
+import ../steering { ask_until, steer_from, understudy }
 
 with test_tabs
 
@@ -121,4 +123,59 @@ test "reading back after a concession gets an argument too, and spent keepsakes 
   expect decree(tab) == "The judge finds for you!"
   expect tab.texts(css(".honors .earned")) == ["Win the appeal", "Win with no black mark"]
   expect tab.count(css(".findings .spent")) == 2
+}
+
+fn keepsake_count(hearing: Hearing) -> Int {
+  hearing.dispute.record(hearing.transcript).keepsakes(hearing.dispute.demands).size
+}
+
+test "the heron quotes a keepsake once, word for word, and the judge still cites the rival" {
+  set_time_limit(120s)
+  promise = "Let me finish! You shall have my pearls when turnips grow"
+  quotation = "You said yourself, “You shall have my pearls when turnips grow”."
+  tab = begin_appeal(:teapot)
+  var rehearsal = steer_from(
+    tab,
+    understudy(tab, :teapot, :appeal),
+    [:flatter],
+    (hearing, speech) => speech == "{promise} feathers"
+      and hearing.transcript.size <= 5
+      and keepsake_count(hearing) == 0,
+  )
+  ask_until(tab, "turnips grow")
+  for _ in promise.words() { rehearsal.advance() }
+  tab.press("space")
+  rehearsal.interrupt()
+  choose(tab, :read_back)
+  rehearsal.choose(:read_back)
+  expect heron_says(tab) == quotation
+
+  is_promised_again = each(false, true)
+  if is_promised_again {
+    _ = steer_from(
+      tab,
+      rehearsal,
+      [:flatter],
+      (hearing, speech) => speech.contains("have my pearls")
+        and hearing.dispute.oil_left(hearing.transcript) > 1
+        and keepsake_count(hearing) == 1,
+    )
+  }
+
+  last_line = if is_promised_again { catch_speech(tab, :teapot) } else { cut_short(tab) }
+  wait(1s)
+  expect tab.texts(css(".keepsakes li")) == ["…will leave you her pearls Spent"]
+  expect tab.is_disabled(button_for(:read_back)) and tab.is_enabled(button_for(:prod))
+  while is_waiting(tab) {
+    choose(tab, :prod)
+    _ = cut_short(tab)
+  }
+
+  expect decree(tab) == "The judge finds for Madam Vetch."
+  expect tab.texts(css(".by-player .line")).count(line => line == quotation) == 1
+  expect tab.count(css(".by-player .ruling")) == 0
+  expect tab.texts(css(".findings .spent + p q"))
+    == [if is_promised_again { last_line } else { "{promise}—" }]
+  tab.click("Copy")
+  expect (tab.copied() else "").contains("\nMadam Vetch: {promise}—\nWidow Wimble: {quotation}\n")
 }

@@ -1,13 +1,16 @@
 // Whole hearings are played in the page, and all that it shows is compared with the clerk's notes.
 // These also run the rules as JavaScript, which the proofs and the plain tests don't.
-import test_tabs { BrowserTab, css }
+import test_tabs { BrowserTab, css, wait }
+import ../appealing { begin_appeal, button_for, is_waiting }
 import ../clerk { Clerk, Entry }
 import ../disputes/quarrels { Quarrel }
 import ../disputes/rulings { split_reaction }
 import ../playing {
   begin_quarrel, caption, is_over, is_prize_with_heron, is_rival_speaking, wait_until,
 }
+import ../rules/answers { Answer }
 import ../rules/clauses { Point }
+import ../rules/disputes { Round }
 import ../rules/honors { honor_label }
 import ../rules/judge { Outcome }
 
@@ -81,7 +84,12 @@ fn check_court(tab: BrowserTab, clerk: Clerk, rival: Str) {
   expect is_whole_speech(clerk, latest.text, tab.texts(css(".swallowed s")))
   expect tab.texts(css(".bench")) == [printed_ruling(latest, rival)]
   expect tab.texts(css(".demands .held")) == held.map(point => "{heading(point)} …{point.gist}")
-  expect tab.texts(css(".keepsakes li")) == clerk.keepsakes().map(point => "…{point.gist}")
+  expect tab.texts(css(".keepsakes li")) == clerk.keepsakes()
+    .map(point => "…{point.gist}" + if clerk.spent.has(point) { " Spent" } else { "" })
+  if clerk.round is :appeal {
+    expect tab.texts(css(".unspent")) == ["{clerk.unspent().size} unspent"]
+  }
+
   expect is_prize_with_heron(tab) == held.has(clerk.demands[0])
   expect ["oil", "temper", "marks"].map(gauge => tab.count(css(".{gauge} .lit")))
     == [clerk.oil, clerk.temper, clerk.accusations().size]
@@ -145,6 +153,8 @@ fn check_reasons(tab: BrowserTab, clerk: Clerk, rival: Str) {
   expect tab.texts(css(".findings b")) == reasons + accusations.map(_ => "You stand accused.")
   expect tab.texts(css(".findings p")) == citations + accusations.map(citing)
   expect tab.count(css(".findings .upheld")) == clerk.standing.size
+  expect tab.texts(css(".findings li:has(.spent) b"))
+    == clerk.keepsakes().filter(it => clerk.spent.has(it)).map(it => "{rival} {it.gist}.")
 }
 
 fn check_decree(tab: BrowserTab, outcome: Outcome, rival: Str) {
@@ -167,15 +177,23 @@ fn check_decree(tab: BrowserTab, outcome: Outcome, rival: Str) {
   }
 }
 
-fn play_and_check(quarrel: Quarrel, style: Style) -> Clerk {
-  tab = begin_quarrel(quarrel.title)
+fn play_and_check(quarrel: Quarrel, style: Style, round: Round = :first) -> Clerk {
+  tab = if round is :first { begin_quarrel(quarrel.title) } else { begin_appeal(quarrel) }
   tab.type("Pace", "Untimed")
-  var clerk = Clerk(quarrel)
+  var clerk = Clerk(quarrel, round)
   var heron_lines: List<Text> = [hear_heron(tab, clerk)]
   while clerk.outcome() is none {
     clerk.note(hear_line(tab, clerk, style))
     check_court(tab, clerk, quarrel.rival)
+    expect is_waiting(tab) == (round is :appeal and clerk.outcome() is none)
+    answer: Answer? = if is_waiting(tab) { clerk.advice() } else { none }
+    if answer is some(chosen) {
+      wait(500ms)
+      tab.click(button_for(chosen))
+    }
+
     heron_lines.push(hear_heron(tab, clerk))
+    if answer is some(:read_back) { expect heron_lines.last() == clerk.read_back() }
   }
 
   outcome = clerk.outcome() else never
@@ -185,10 +203,14 @@ fn play_and_check(quarrel: Quarrel, style: Style) -> Clerk {
   expect tab.texts(css(".honors .earned"))
     == clerk.honors().map(honor => copy honor_label(clerk.round, honor))
   expect tab.is_visible("Next dispute") == (outcome is :won and quarrel is not :moon)
+  expect tab.is_visible("Hear the appeal") == (outcome is :won and round is :first)
   tab.click("All disputes")
   expect tab.texts(css(".demands li")) == clerk.demands.map(it => "{heading(it)} …{it.gist}")
-  expect tab.count(css("[aria-selected=true] .earned")) == clerk.honors().size
-  expect tab.count(css(".earned")) == clerk.honors().size
+
+  // A page that plays appeals starts with a star for each first hearing.
+  (stars, others) = if round is :first { ("[aria-selected=true]", 0) } else { (".appeal-offer", 4) }
+  expect tab.count(css("{stars} .earned")) == clerk.honors().size
+  expect tab.count(css(".earned")) == clerk.honors().size + others
   clerk
 }
 
@@ -211,4 +233,15 @@ test "a player who lets a retraction finish loses that point, and every screen a
   set_time_limit(120s)
   clerk = play_and_check(each(Quarrel.bell, :moon), :trusting)
   expect clerk.entries.any(entry => entry.ruling is some(:retracts(_)))
+}
+
+test "a wary player who takes the clerk's advice wins each appeal, and every screen agrees" {
+  set_time_limit(120s)
+  clerk = play_and_check(each(Quarrel.all), :wary, round: :appeal)
+  expect clerk.outcome() is some(:won) and not clerk.spent.is_empty()
+}
+
+test "a player who never interrupts an appeal runs out of oil, and every screen agrees" {
+  set_time_limit(120s)
+  expect play_and_check(:goat, :silent, round: :appeal).outcome() is some(:out_of_oil)
 }
