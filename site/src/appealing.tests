@@ -5,7 +5,8 @@ import ./disputes/rulings { AnswerKey }
 import ./playing { caption, is_over, is_rival_speaking, wait_until }
 import ./rules/answers { Answer }
 
-pub const a_star_for_each = `{"pace":"untimed","is_muted":true,"stars":{"goat":1,"teapot":1,"bell":1,"moon":1}}`
+pub const a_star_for_each =
+  `{"pace":"untimed","is_muted":true,"stars":{"goat":1,"teapot":1,"bell":1,"moon":1}}`
 
 pub fn visit_with(tab: BrowserTab, saved: Str) {
   tab.visit("/")

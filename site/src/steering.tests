@@ -24,7 +24,11 @@ fn first_concession(phrasebook: [Clause], speech: [Text]) -> Int? {
 data Step { count: Int, answer: Answer? }
 
 // Returns the steps that lead to a speech that's wanted, and the hearing as that speech begins.
-fn rehearse(start: Hearing, answers: [Answer], is_wanted: fn(Hearing, Str) -> Bool) -> (List<Step>, Hearing) {
+fn rehearse(
+  start: Hearing,
+  answers: [Answer],
+  is_wanted: fn(Hearing, Str) -> Bool,
+) -> (List<Step>, Hearing) {
   phrasebook = start.dispute.phrasebook()
   var rng = random.new(1)
   for _ in 0..20_000 {
@@ -40,7 +44,12 @@ fn rehearse(start: Hearing, answers: [Answer], is_wanted: fn(Hearing, Str) -> Bo
       if rng.below(2) == 0 { count = first_concession(phrasebook, speech) else count }
       for _ in 0..count { hearing.advance() }
       hearing.interrupt()
-      answer = if hearing.is_waiting { rng.choice(answers.filter(it => hearing.can_choose(it))) } else { none }
+      answer = if hearing.is_waiting {
+        rng.choice(answers.filter(it => hearing.can_choose(it)))
+      } else {
+        none
+      }
+
       if answer is some(chosen) { hearing.choose(chosen) }
       steps.push(Step { count, answer })
     }
@@ -50,8 +59,8 @@ fn rehearse(start: Hearing, answers: [Answer], is_wanted: fn(Hearing, Str) -> Bo
 }
 
 // Takes a hearing that has just begun, and leaves it untimed, at the first word of a wanted speech.
-pub fn steer_to(tab: BrowserTab, quarrel: Quarrel, is_wanted: fn(Str) -> Bool, round: Round = :first) {
-  _ = steer_from(tab, understudy(tab, quarrel, round), Answer.all, (_, speech) => is_wanted(speech))
+pub fn steer_to(tab: BrowserTab, quarrel: Quarrel, is_wanted: fn(Str) -> Bool) {
+  _ = steer_from(tab, understudy(tab, quarrel, :first), [], (_, speech) => is_wanted(speech))
 }
 
 // Returns a hearing like the one that has just begun in the page.
@@ -63,7 +72,12 @@ pub fn understudy(tab: BrowserTab, quarrel: Quarrel, round: Round) -> Hearing {
 
 // The page has to have the same transcript as `start`, and ends with that of the result. In an
 // appeal, the heron keeps to these answers.
-pub fn steer_from(tab: BrowserTab, start: Hearing, answers: [Answer], is_wanted: fn(Hearing, Str) -> Bool) -> Hearing {
+pub fn steer_from(
+  tab: BrowserTab,
+  start: Hearing,
+  answers: [Answer],
+  is_wanted: fn(Hearing, Str) -> Bool,
+) -> Hearing {
   (steps, reached) = rehearse(start, answers, is_wanted)
   for step in steps {
     wait_until(() => is_rival_speaking(tab))

@@ -48,8 +48,16 @@
   .court .controls .big { height: 48px; padding: 0 0.6rem; font-size: 1.05rem }
   .court #interrupt { max-width: none; font-size: 1.3rem }
 
-  /* The slate has the demands and the gauges at its top. Only its keepsakes and hints may have to be
-     scrolled to, and that leaves the stage where it is. */
+  /* An appeal keeps room for a quotation of two lines, and for the answers' forecasts. */
+  .court.appeal .retort:not(.opening) { align-self: center; line-height: 1.1 }
+  .court.appeal .captions { grid-template-rows: 1fr minmax(2.3rem, auto) minmax(2.4rem, auto) }
+  .court.appeal .controls .big { height: 52px }
+  .court .choices { gap: 4px; max-width: none }
+  .court .choices .big { justify-content: start; padding: 3px 2px 0; font-size: 0.95rem; line-height: 1.05 }
+  .court .choices small { margin-block: auto; font-size: 13px; line-height: 1 }
+
+  /* The slate has the demands, the gauges and the count of unspent keepsakes at its top. Only the
+     keepsakes and hints may have to be scrolled to, and that leaves the stage where it is. */
   .court .paper {
     display: grid;
     grid-template-columns: minmax(0, 1fr) auto auto;

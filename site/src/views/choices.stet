@@ -53,7 +53,7 @@ view Choice(hearing: Hearing, answer: Answer) {
       if is_possible {
         "{game.quarrel.pronoun}'ll {forecast(move)}"
       } else {
-        "Needs an unspent keepsake"
+        "No keepsake to spend"
       }
     </small>
   </button>

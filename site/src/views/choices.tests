@@ -18,8 +18,7 @@ fn forecasts(tab: BrowserTab) -> List<Text> { tab.texts(css(".choices small")) }
 test "each answer says what the rival will do" {
   tab = at_first_choice()
   expect tab.texts(css(".choices b")) == ["1 Prod", "2 Flatter", "3 Read back"]
-  expect forecasts(tab)
-    == ["He'll try to take it back", "He'll accuse you", "Needs an unspent keepsake"]
+  expect forecasts(tab) == ["He'll try to take it back", "He'll accuse you", "No keepsake to spend"]
   choose(tab, :prod)
   _ = cut_short(tab)
   expect forecasts(tab)[..2] == ["He'll argue", "He'll risk a keepsake"]

@@ -1,11 +1,14 @@
 // A hearing on a phone, which is measured in Chromium.
 import test_tabs { BoundingBox, BrowserTab, css, open_blank_tab, wait }
-import ../appealing { a_star_for_each, visit_with }
+import ../appealing { a_star_for_each, button_for, choose, heron_says, is_waiting, visit_with }
+import ../clerk { Clerk }
 import ../disputes/quarrels { Quarrel }
 import ../disputes/rulings { AnswerKey, split_reaction }
 import ../playing { caption, is_over, is_rival_speaking, wait_until }
+import ../rules/answers { Answer }
 import ../rules/clauses { join_words }
-import ../steering { steer_to }
+import ../rules/disputes { Round }
+import ../steering { ask_until, steer_from, understudy }
 
 with test_tabs
 
@@ -18,15 +21,20 @@ const phones = [
   Screen { width: 360, height: 640 },
 ]
 
-fn begin_on_phone(quarrel: Quarrel, screen: Screen) -> BrowserTab {
+fn begin_on_phone(quarrel: Quarrel, screen: Screen, round: Round = :first) -> BrowserTab {
   tab = open_blank_tab()
   tab.add_touch_screen()
   tab.resize(screen.width, screen.height)
-  tab.visit("/")
-  tab.tap("Mute")
+  if round is :appeal {
+    visit_with(tab, a_star_for_each)
+  } else {
+    tab.visit("/")
+    tab.tap("Mute")
+  }
+
   tab.tap(css("[role=tab] b", text: quarrel.title))
   tab.type("Pace", "Untimed")
-  tab.tap("Begin the hearing")
+  tab.tap(if round is :appeal { "Hear the appeal" } else { "Begin the hearing" })
   tab
 }
 
@@ -87,8 +95,13 @@ fn check_fit(tab: BrowserTab, screen: Screen) {
   }
 
   slate = tab.bounding_box(css("aside"))
-  for box in tab.bounding_boxes(css(".demands li, :is(.oil, .marks) :is(dt, .pips)")) {
+  for box in tab.bounding_boxes(css(".demands li, .gauges :is(dt, .pips), .unspent")) {
     parts.push(("a demand or a gauge", box, slate))
+  }
+
+  for answer in Answer.all.filter(_ => is_waiting(tab)) {
+    button = tab.bounding_box(button_for(answer))
+    expect tab.bounding_boxes(css("#{answer.name} > *")).all(words => contains(button, words))
   }
 
   var faults = List<Text>()
@@ -136,6 +149,55 @@ test "a whole hearing is played on a phone by touch, with everything in sight af
   expect tab.count(css(".findings b", text: "You stand accused.")) == 1
 }
 
+test "a whole appeal is played on a phone by touch, with everything in sight after every word" {
+  set_time_limit(5m)
+  screen = each(phones)
+  tab = begin_on_phone(:moon, screen, round: :appeal)
+  var clerk = Clerk(:moon, :appeal), given = Set<Answer>()
+  expect tab.name_of(css(".oil .pips")) == "11 of 11"
+  frames = tab.bounding_boxes(css(".controls, .cloth > svg"))
+  hear_heron(tab, screen)
+  while not is_over(tab) {
+    while is_rival_speaking(tab) {
+      check_fit(tab, screen)
+      is_cue = clerk.key.ruling_on(caption(tab)) is some(:concedes(_))
+        or ["My foolish", "What I", "My kind"].has(split_reaction(caption(tab)).1)
+      tab.tap(if is_cue { "Interrupt!" } else { "Next word" })
+    }
+
+    clerk.note(caption(tab))
+    if is_waiting(tab) {
+      wait(500ms)
+      check_fit(tab, screen)
+      expect tab.bounding_boxes(css(".controls, .cloth > svg")) == frames
+      answer = clerk.advice()
+      tab.tap(button_for(answer))
+      given.add(answer)
+      if answer is :read_back { _ = clerk.read_back() }
+    }
+
+    hear_heron(tab, screen)
+  }
+
+  expect given.size == 3 and tab.texts(css(".decree")) == ["The judge finds for you!"]
+}
+
+test "a second tap where Interrupt was chooses nothing, and nor does a tap on the stage" {
+  set_time_limit(120s)
+  tab = begin_on_phone(:moon, each(phones), round: :appeal)
+  wait_until(() => is_rival_speaking(tab))
+  width = tab.bounding_box("Interrupt!").width
+  tab.tap("Interrupt!")
+  wait(200ms)
+  tab.finger_down(css(".controls"), width / 2.0, 20.0)
+  wait(each(0ms, 400ms))
+  tab.finger_up()
+  wait(1s)
+  tab.tap(css(".theatre"))
+  wait(1m)
+  expect is_waiting(tab) and heron_says(tab) == ""
+}
+
 table longest_speech(quarrel: Quarrel) -> Str {
   :goat   => "Enough about my foolishness! The one who opened your gate was me in your feverish dreams"
   :teapot => "Enough about your genius! Naturally you shall have your teapot with great pleasure after the mountain takes a bow"
@@ -146,8 +208,8 @@ table longest_speech(quarrel: Quarrel) -> Str {
 test "no dispute can build a longer speech than those that are tried on a phone" {
   quarrel = each(Quarrel.all)
   longest = Quarrel.all.map(it => longest_speech(it).size).max() else never
-  for preface in quarrel.dispute().phrasebook().filter(clause => clause.role is :preface) {
-    for statement, _ in AnswerKey(quarrel).statements {
+  for preface in quarrel.dispute(:appeal).phrasebook().filter(clause => clause.role is :preface) {
+    for statement, _ in AnswerKey(quarrel, :appeal).statements {
       expect "{join_words(preface.words)} {statement}".size <= longest
     }
   }
@@ -155,16 +217,29 @@ test "no dispute can build a longer speech than those that are tried on a phone"
 
 test "a dispute's longest speech fits each phone, with its ruling and the heron's answer" {
   set_time_limit(5m)
-  (quarrel, is_cut) = (each(Quarrel.all), each(false, true))
+
+  // An appeal leaves the stage less room, so it's tried too, with the longest speech of all.
+  (quarrel, round) = each(Quarrel.all.map(it => (it, Round.first)) + [(Quarrel.bell, Round.appeal)])
+  is_cut = each(false, true)
   key = AnswerKey(quarrel)
-  tab = begin_on_phone(quarrel, phones[0])
-  steer_to(tab, quarrel, speech => speech == longest_speech(quarrel))
+  tab = begin_on_phone(quarrel, phones[0], round: round)
+
+  // The heron's whole answer shows only if the hearing goes on, so the lamp can't be on its last
+  // drop.
+  _ = steer_from(
+    tab,
+    understudy(tab, quarrel, round),
+    [:flatter, :read_back],
+    (hearing, speech) => speech == longest_speech(quarrel)
+      and hearing.dispute.oil_left(hearing.transcript) > 1,
+  )
   while is_rival_speaking(tab) {
     tab.press(
       if is_cut and key.ruling_on(caption(tab)) is some(:concedes(_)) { "space" } else { "n" }
     )
   }
 
+  if is_waiting(tab) { choose(tab, :flatter) }
   wait_until(() => tab.texts(css(".retort")).join("").ends_with("."))
   for screen in phones {
     tab.resize(screen.width, screen.height)
@@ -172,6 +247,43 @@ test "a dispute's longest speech fits each phone, with its ruling and the heron'
 
     // A word that is this high is in type of at least 16 pixels.
     expect tab.bounding_boxes(css(".said .word, .swallowed s")).all(box => box.height >= 18.0)
+  }
+}
+
+test "a dispute's longest quotation fits each phone, in the room that's kept for it" {
+  set_time_limit(5m)
+  quarrel = each(Quarrel.all)
+  clerk = Clerk(quarrel, :appeal)
+  longest = clerk.key.statements.keys()
+      .filter(
+        it => clerk.key.ruling_on(it) is some(:concedes(point)) and not clerk.demands.has(point)
+      )
+      .max_by(it => it.size)
+    else never
+
+  tab = begin_on_phone(quarrel, phones[0], round: :appeal)
+  _ = steer_from(
+    tab,
+    understudy(tab, quarrel, :appeal),
+    [:flatter],
+    (hearing, speech) => speech.contains(longest)
+      and hearing.transcript.size < 15
+      and hearing.dispute.record(hearing.transcript).keepsakes(clerk.demands).is_empty(),
+  )
+  ask_until(tab, longest)
+  tab.press("space")
+  for screen in phones {
+    tab.resize(screen.width, screen.height)
+    check_fit(tab, screen)
+  }
+
+  puppets = tab.bounding_box(css(".cloth > svg"))
+  choose(tab, :read_back)
+  expect heron_says(tab) == "You said yourself, “{longest}”."
+  expect tab.bounding_box(css(".cloth > svg")) == puppets
+  for screen in phones {
+    tab.resize(screen.width, screen.height)
+    check_fit(tab, screen)
   }
 }
 
