@@ -19,7 +19,6 @@ pub var is_paused = false
 var has_delay_passed = false
 
 pub live is_in_session = @current is some(open) and open.outcome is none
-pub live is_appeal = @current is some(open) and open.dispute.round() is :appeal
 live is_waiting = @current is some(open) and open.is_waiting
 pub live is_taking_answers = @is_waiting and @has_delay_passed and not @is_paused
 live position = @current.map(open => (open.transcript.size, open.spoken))

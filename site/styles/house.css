@@ -79,7 +79,7 @@ button.primary:hover { background: #b93322 }
 .choices button.big { flex-direction: column; gap: 0; padding: 0.2rem; line-height: 1.15; white-space: normal }
 .choices button:enabled { border-color: var(--gold); background: #4d2013 }
 .choices small { font-size: 0.9rem; font-style: italic; font-weight: 400 }
-.choices kbd kbd { border: 1px solid #7a5238; background: #26150f; color: var(--cream) }
+.choices kbd { border: 1px solid #7a5238; background: #26150f; color: var(--cream) }
 
 /* The buttons are as high as the answers that take their place, so that nothing moves. */
 .appeal .controls .big { height: 3.4rem }

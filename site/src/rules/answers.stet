@@ -1,11 +1,11 @@
 // In an appeal the player chooses the heron's answers. The transcript doesn't note the choice, so
 // the rival has to tell it from her words.
-import ./clauses { Point, split_words }
+import ./clauses { Point }
 import ./disputes { Dispute, Move }
 import ./quotations { is_quotation, read_back }
-import ./retorts { is_repeat, pick_anew }
 import ./rival { temper }
 import ./transcript { Line }
+import ./wordings { Wordings, is_repeat }
 
 pub table Answer | label: Str {
   prod           | "Prod"
@@ -13,19 +13,23 @@ pub table Answer | label: Str {
   read_back      | "Read back"
 }
 
-const prods: List<List<Text>> = [
-  split_words("You do not mean a word of it"),
-  split_words("Go on, if you have the nerve"),
-  split_words("My eggs argue better than that"),
-  split_words("I dare you to keep talking"),
-]
+const prods = Wordings([
+  "You do not mean a word of it",
+  "Go on, if you have the nerve",
+  "My eggs argue better than that",
+  "I dare you to keep talking",
+])
 
-const flatteries: List<List<Text>> = [
-  split_words("You do look well by lamplight"),
-  split_words("I could listen to you all night"),
-  split_words("So much wisdom in so small a head"),
-  split_words("What a voice, and so much of it"),
-]
+const flatteries = Wordings([
+  "You do look well by lamplight",
+  "I could listen to you all night",
+  "So much wisdom in so small a head",
+  "What a voice, and so much of it",
+])
+
+// The build works this out, for the proof that the rival hears the answer that was chosen.
+const are_told_apart: Bool = prods.choices.all(words => not is_quotation(words))
+  and flatteries.choices.all(words => not is_quotation(words) and not prods.choices.has(words))
 
 // Returns none if there's nothing to read back.
 pub fn Answer.words(self, dispute: Dispute, transcript: [Line]) -> List<Text>? {
@@ -33,9 +37,10 @@ pub fn Answer.words(self, dispute: Dispute, transcript: [Line]) -> List<Text>? {
     answer_in(words) == self and not is_repeat(words, transcript)
   }
 
+  prove are_told_apart
   match self {
-    :prod => pick_anew(prods, transcript)
-    :flatter => pick_anew(flatteries, transcript)
+    :prod => prods.pick_anew(transcript)
+    :flatter => flatteries.pick_anew(transcript)
     :read_back => read_back(dispute, transcript)
   }
 }
@@ -43,12 +48,21 @@ pub fn Answer.words(self, dispute: Dispute, transcript: [Line]) -> List<Text>? {
 // Returns none for a line that's no answer, such as her opening complaint.
 pub fn answer_in(words: [Text]) -> Answer? {
   if is_quotation(words) { return :read_back }
-  if prods.any(prod => prod == words) { return :prod }
-  if flatteries.any(flattery => flattery == words) { :flatter } else { none }
+  if prods.choices.has(words) { return :prod }
+  if flatteries.choices.has(words) { :flatter } else { none }
 }
 
 // What the rival will do next, if this is the answer to the rival's last line.
 pub fn Answer.provokes(self, dispute: Dispute, transcript: [Line]) -> Move {
+  spec is_stung = demand_just_conceded(dispute, transcript) is not none
+  claim (result is :retract) == (self is :prod and is_stung)
+  claim (result is :bluster) == (self is :prod and not is_stung and temper(transcript) >= 3)
+  claim (result is :accuse) == (self is :flatter and is_stung)
+  claim (result is :digress) == (self is :flatter and not is_stung)
+
+  // A keepsake is never spent for nothing.
+  claim if self is :read_back { result is :argue }
+
   response(self, demand_just_conceded(dispute, transcript) is not none, temper(transcript))
 }
 
@@ -62,6 +76,15 @@ table response(answer: Answer, has_conceded_a_demand: Bool, heat: Int) -> Move {
 }
 
 pub fn demand_just_conceded(dispute: Dispute, transcript: [Line]) -> Point? {
+  claim every point: Point {
+    (result == point)
+      == (dispute.demands.has(point) and any last in 0..transcript.size {
+        transcript[last].speaker is :rival
+          and dispute.record(transcript).meanings[last] == some(:concedes(point))
+          and every later in last + 1..transcript.size { transcript[later].speaker is :player }
+      })
+  }
+
   last = try transcript.find_last_where(line => line.speaker == :rival)
   some(:concedes(point)) = dispute.record(transcript).meanings[last] else return none
   if dispute.demands.has(point) { point } else { none }

@@ -6,6 +6,7 @@ import ./judge { Outcome }
 import ./retorts { retort }
 import ./rival { next_speech }
 import ./transcript { Line, Speaker }
+import ./wordings { is_repeat }
 
 pub type Hearing {
   pub readonly dispute: Dispute,
@@ -34,6 +35,10 @@ pub type Hearing {
     } else {
       not @is_waiting and @speech == retort(@dispute, @transcript)
     }
+  }
+
+  claim if @speaker == :player and @outcome is none and not @is_waiting {
+    not is_repeat(@speech, @transcript)
   }
 
   claim if @is_waiting {
@@ -126,6 +131,7 @@ pub fn Hearing.advance(edit self) {
     @transcript == old @transcript + [line]
       and @spoken == 0
       and (line.speaker == :player or @swallowed.is_empty())
+      and @is_waiting == (line.speaker == :rival and calls_for_a_choice(@dispute, @transcript))
   }
 
   claim @dispute == old @dispute
@@ -147,6 +153,7 @@ pub fn Hearing.interrupt(edit self) {
       and line.is_cut_off == not @swallowed.is_empty()
       and @spoken == 0
       and @dispute == old @dispute
+      and @is_waiting == (@dispute.round() is :appeal and @dispute.outcome(@transcript) is none)
   } else {
     identical(self, old self)
   }

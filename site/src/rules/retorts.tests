@@ -1,5 +1,5 @@
 import ../disputes/teapot
-import ./clauses { join_words }
+import ./clauses { join_words, split_words }
 
 // The complaint is only there to shake the dice.
 fn answer(complaint: Text, speech: Str) -> Text {

@@ -80,12 +80,11 @@ spec fn is_fitting_preface(preface: Clause, dispute: Dispute, transcript: [Line]
 spec fn is_fitting_recipe(recipe: Recipe, dispute: Dispute, transcript: [Line]) -> Bool {
   record = dispute.record(transcript)
   is_any_conceded = any point in dispute.demands { record.holds(point) }
+  just_conceded = demand_just_conceded(dispute, transcript)
   move = due_move(dispute, transcript) else return false
   match move {
-    :retract if dispute.round() is :appeal => demand_just_conceded(dispute, transcript)
-        is some(point)
-      and record.holds(point)
-      and recipe == retraction(point)
+    :retract if dispute.round() is :appeal =>
+      just_conceded is some(point) and record.holds(point) and recipe == retraction(point)
     :retract if is_any_conceded => any point in dispute.demands {
       record.holds(point) and recipe == retraction(point)
     }
@@ -113,6 +112,8 @@ fn next_move(dispute: Dispute, transcript: [Line]) -> Move {
 
 // The first speech has no answer to go by, and is an argument.
 fn provoked_move(dispute: Dispute, transcript: [Line]) -> Move {
+  claim if rival_turns(transcript) == 0 { result is :argue }
+
   if rival_turns(transcript) > 0
       and answer_in(transcript[transcript.size - 1].words) is some(answer) {
     return answer.provokes(dispute, transcript)

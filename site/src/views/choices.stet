@@ -1,15 +1,8 @@
 // The heron's answers, which take the Interrupt button's place while an appeal waits for one.
-import widgets/shortcuts { KeyCaps, Keys }
 import ../game
 import ../rules/answers { Answer }
 import ../rules/disputes { Move }
 import ../rules/hearing { Hearing }
-
-pub table key_for(answer: Answer) -> Keys {
-  :prod      => "1"
-  :flatter   => "2"
-  :read_back => "3"
-}
 
 table forecast(move: Move) -> Str {
   :argue   => "argue"
@@ -47,7 +40,7 @@ view Choice(hearing: Hearing, answer: Answer) {
     on.keydown.enter={if event.repeat { event.prevent_default() }}
     on.click={if event.click_count == 0 { game.choose(answer) }}
   >
-    <b><span class="wide-only"><KeyCaps keys={key_for(answer)}/>" "</span>{answer.label}</b>
+    <b><span class="wide-only"><kbd>"{Int(answer) + 1}"</kbd>" "</span>{answer.label}</b>
     " "
     <small>
       if is_possible {

@@ -71,11 +71,16 @@ test "Space, the stage, N and a late Enter never choose, and nor does a key duri
   expect tab.is_focused("Interrupt!")
 }
 
-test "the answers' keys are listed in an appeal's recess, and not in a first hearing's" {
-  is_appeal = each(true, false)
-  tab = if is_appeal { begin_appeal(:goat) } else { begin_hearing() }
+test "the answers' keys are listed in the recess, and do nothing in a first hearing" {
+  tab = begin_hearing()
+  _ = cut_short(tab)
+  wait(600ms)
+  for key in ["1", "2", "3"] { tab.press(key) }
+  wait_until(() => heron_says(tab).ends_with("."))
+  expect heron_says(tab) is "Pardon me, a fishbone." | "Sorry, do go on."
+    | "Oh, it has slipped my mind."
   tab.press("p")
-  expect tab.has_text(css("dialog"), "Read back") == is_appeal
+  expect tab.has_text(css("dialog"), "Read back, in an appeal")
 }
 
 test "random clicks break no appeal" { at_first_choice().run_random_steps(60) }

@@ -5,27 +5,18 @@ import ../game
 import ../rules/answers { Answer }
 import ../rules/hearing { Hearing }
 import ../saved
-import ./choices { Choices, key_for }
+import ./choices { Choices }
 
 pub type Control = interrupt | next_word | pause | choose(Answer)
 
-const hearing_commands: List<Command<Control>> = [
+pub const commands: List<Command<Control>> = [
   Command { id: :interrupt, label: "Interrupt", keys: "space" },
   Command { id: :next_word, label: "Next word, if the pace is untimed", keys: "n" },
   Command { id: :pause, label: "Pause", keys: "p" },
+  Command { id: :choose(:prod), label: "Prod, in an appeal", keys: "1" },
+  Command { id: :choose(:flatter), label: "Flatter, in an appeal", keys: "2" },
+  Command { id: :choose(:read_back), label: "Read back, in an appeal", keys: "3" },
 ]
-
-const answer_commands: List<Command<Control>> = Answer.all.map(answer => Command {
-  id: Control.choose(answer),
-  label: answer.label,
-  keys: key_for(answer),
-})
-
-pub live commands = if game.is_appeal {
-  hearing_commands + answer_commands
-} else {
-  hearing_commands
-}
 
 pub fn run(control: Control) {
   match control {
@@ -81,7 +72,7 @@ view SpeechButtons(is_ready: Bool) {
 pub view Recess() {
   <dialog.Dialog class="paper" aria-label="Recess" on.close={game.resume()}>
     <h2>"The court is in recess"</h2>
-    <shortcuts.Sheet commands={@commands}/>
+    <shortcuts.Sheet commands={commands}/>
     <div class="buttons">
       <button class="primary" autofocus on.click={game.resume()}>"Carry on"</button>
       <button on.click={game.show_playbill(game.quarrel)}>"Drop the dispute"</button>

@@ -14,7 +14,7 @@ import ./slate { Slate }
 pub view Court(hearing: Hearing) {
   record = hearing.dispute.record(hearing.transcript)
 
-  <main class="court" class.appeal={game.is_appeal}>
+  <main class="court" class.appeal={hearing.dispute.round() is :appeal}>
     <Theatre quarrel={game.quarrel} scene={scene_of(hearing, record)} on.pointerdown={press(event)}>
       <RivalCaption hearing={hearing} record={record}/>
       <PlayerCaption hearing={hearing}/>
