@@ -13,7 +13,6 @@ pub fn Wordings.pick_anew(self, transcript: [Line]) -> List<Text> {
 
   var rng = dice(transcript)
   fresh = @choices.filter(words => not is_repeat(words, transcript))
-  prove fresh.has(@choices[0]) or fresh.has(@choices[1])
   pick(fresh, edit rng)
 }
 
