@@ -61,7 +61,12 @@ fn rehearse(
 // Takes a hearing that has just begun, and leaves it untimed, at the first word of a wanted speech.
 // The hearing will go on after that speech, even if it's caught.
 pub fn steer_to(tab: BrowserTab, quarrel: Quarrel, is_wanted: fn(Str) -> Bool) {
-  _ = steer_from(tab, understudy(tab, quarrel, :first), [], (hearing, speech) => is_wanted(speech) and will_go_on(hearing))
+  _ = steer_from(
+    tab,
+    understudy(tab, quarrel, :first),
+    [],
+    (hearing, speech) => is_wanted(speech) and will_go_on(hearing),
+  )
 }
 
 fn will_go_on(hearing: Hearing) -> Bool {
