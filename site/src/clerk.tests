@@ -50,6 +50,29 @@ pub fn Clerk.note(edit self, text: Str) {
   @temper = (@temper + if is_cut_off { 1 } else { -2 }).clamp(0, 4)
 }
 
+// For a miss, the statement to underline, if it was all spoken, and how many words off the line was.
+pub data NearMiss { underlined: Text?, words_off: Int }
+
+// Finds the key's concessions that a speech starts with. The swallowed words needn't have commas.
+pub fn Clerk.near_miss(self, text: Str, swallowed: [Text]) -> NearMiss? {
+  line = text.strip_suffix("—") else text.strip_suffix("!") else panic("a line has no ending")
+  if @key.ruling_on(line) is some(:concedes(_)) { return none }
+
+  (opening, speech) = split_reaction(plain_words("{line} {swallowed.join(" ")}").join(" "))
+  ended = plain_words(line).size - plain_words(opening).size
+  var chances = List<(Text, Int)>()
+  for statement, ruling in @key.statements {
+    if ruling is :concedes(_) and "{speech} ".starts_with("{statement.replace(",", "")} ") {
+      chances.push((statement, plain_words(statement).size))
+    }
+  }
+
+  (best, size) = try chances.min_by(chance => ((chance.1 - ended).abs(), chance.1))
+  NearMiss { underlined: if size < ended { best } else { none }, words_off: (size - ended).abs() }
+}
+
+fn plain_words(text: Str) -> List<Text> { text.replace(",", "").words().list().map(it => copy it) }
+
 pub fn Clerk.accusations(self) -> List<Entry> {
   @entries.filter(entry => entry.ruling is some(:accuses))
 }

@@ -100,12 +100,17 @@
 .minutes .speaker { color: var(--faded-ink); font-size: 0.85rem }
 .minutes .ruling { font-size: 0.82rem; line-height: 1.2 }
 .minutes .ruling b { font-size: 0.7rem }
+.minutes u { text-decoration: underline 2px var(--jade); text-decoration-skip-ink: none; text-underline-offset: 0.2em }
+.minutes .miss { grid-column: -2; color: var(--jade); font-size: 0.82rem; font-style: italic; line-height: 1.2 }
+.minutes li:has(.miss) { grid-template-rows: auto 1fr }
+.minutes li:has(.miss) .line { grid-row: span 2 }
 .by-rival { border-top: 1px solid #6b4c3530 }
 .by-rival .line { font-weight: 700 }
 .by-player .line { font-style: italic }
 
 @media (width < 66rem) {
   .minutes li { grid-template-columns: 1fr }
+  .minutes li:has(.miss) .line { grid-row: auto }
 }
 
 dialog.paper :is(dt, dd, kbd) { color: var(--ink) }

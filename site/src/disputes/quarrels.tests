@@ -1,11 +1,12 @@
 // These check the scripts themselves, which the proofs take on trust.
-import ../clerk { Clerk }
+import ../clerk { Clerk, NearMiss }
 import ../rules/answers { Answer }
 import ../rules/clauses { Clause, Meaning, join_words, split_words }
 import ../rules/disputes { Move, Round }
 import ../rules/grammar { understand }
 import ../rules/hearing { Hearing }
 import ../rules/honors { Honor }
+import ../rules/misses { Miss, miss_in }
 import ../rules/quotations { unspent_keepsakes }
 import ../rules/recipes { Recipe }
 import ../rules/rival { temper }
@@ -92,6 +93,27 @@ test "every cut that counts for nothing has been read, and found to concede noth
   filed = unfinished_entries()
   expect cuts.keys().filter(entry => not filed.has(entry)) == []
   expect filed.filter(entry => not cuts.has(entry)) == []
+}
+
+fn as_noted(miss: Miss?, words: [Text]) -> NearMiss? {
+  found = try miss
+  underlined = found.concession.map(span => join_words(words[span.from..span.to]))
+  NearMiss { underlined, words_off: found.words_off }
+}
+
+test "cut at any word, every speech is a miss just when the clerk says, and by as much" {
+  (quarrel, round) = (each(Quarrel.all), each(Round.all))
+  (dispute, clerk) = (quarrel.dispute(round), Clerk(quarrel, round))
+  phrasebook = dispute.phrasebook()
+  prefaces = phrasebook.filter(clause => clause.role is :preface)
+  for at, body in dispute.recipes().flat_map(every_speech) {
+    speech = prefaces[at % prefaces.size].words + body.flat_map(clause => clause.words)
+    for count in 1..=speech.size {
+      line = "{join_words(speech[..count])}—"
+      expect (line, as_noted(miss_in(phrasebook, speech, count), speech[..count]))
+        == (line, clerk.near_miss(line, speech[count..]))
+    }
+  }
 }
 
 test "an appeal adds two arguments for each demand, and one of them concedes only late" {
@@ -257,7 +279,7 @@ test "after every line, the rival and the judge agree with a clerk who reads the
 ) {
   dispute = quarrel.dispute(round)
   var hearing = Hearing(dispute, dispute.complaints[Int(opening) % dispute.complaints.size])
-  var clerk = Clerk(quarrel, round)
+  var clerk = Clerk(quarrel, round), misses: List<NearMiss?> = [none]
   expect dispute.demands == clerk.demands
   loop {
     is_asked = round is :appeal and not clerk.entries.is_empty() and clerk.outcome() is none
@@ -292,5 +314,10 @@ test "after every line, the rival and the judge agree with a clerk who reads the
     line = join_words(speech[..count]) + if count < speech.size { "—" } else { "!" }
     expect hearing.transcript.last()?.text() == line
     clerk.note(line)
+    misses.extend([clerk.near_miss(line, speech[count..]), none])
+  }
+
+  for at, line in hearing.transcript {
+    expect as_noted(hearing.miss_at(at), line.words) == misses[at]
   }
 }

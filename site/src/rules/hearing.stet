@@ -3,6 +3,7 @@ import ./answers { Answer }
 import ./clauses { split_words }
 import ./disputes { Dispute }
 import ./judge { Outcome }
+import ./misses { Miss, miss_in }
 import ./retorts { retort }
 import ./rival { next_speech }
 import ./transcript { Line, Speaker }
@@ -57,6 +58,11 @@ pub type Hearing {
   }
   claim (@transcript.size % 2 == 1) == (@speaker == :rival or @outcome is not none)
 
+  // Each of the rival's lines is the start of the speech that follows from the lines before it.
+  claim every i, line in @transcript {
+    if line.speaker == :rival { is_from_its_speech(line, @dispute, @transcript[..i]) }
+  }
+
   // The heron never says the same thing twice running.
   claim every i in 2..@transcript.size {
     if i % 2 == 0 { @transcript[i].words != @transcript[i - 2].words }
@@ -64,6 +70,12 @@ pub type Hearing {
 
   // No hearing outlasts its lamp.
   claim @dispute.oil_left(@transcript) >= if @speaker == :rival { 1 } else { 0 }
+
+spec fn is_from_its_speech(line: Line, dispute: Dispute, before: [Line]) -> Bool {
+  dispute.outcome(before) is none
+    and line.words.size <= next_speech(dispute, before).size
+    and line.words == next_speech(dispute, before)[..line.words.size]
+}
 
 pub fn Hearing.new(take dispute: Dispute, complaint: Str) -> Hearing {
   claim result.transcript.is_empty() and result.spoken == 0 and result.outcome is none
@@ -85,6 +97,16 @@ pub spec fn Hearing.all_words(self) -> [Text] {
 }
 
 pub fn Hearing.can_interrupt(self) -> Bool { @speaker == :rival and @spoken > 0 }
+
+// Returns none unless this line of the transcript is a miss. Its speech follows from the lines
+// before it, so nothing more has to be remembered.
+pub fn Hearing.miss_at(self, at: Int) -> Miss? {
+  require 0 <= at < @transcript.size
+
+  line = @transcript[at]
+  if line.speaker == :player { return none }
+  miss_in(@dispute.phrasebook(), next_speech(@dispute, @transcript[..at]), line.words.size)
+}
 
 // In an appeal, the player answers each of the rival's lines that doesn't decide it.
 fn calls_for_a_choice(dispute: Dispute, transcript: [Line]) -> Bool {

@@ -2,7 +2,7 @@
 // These also run the rules as JavaScript, which the proofs and the plain tests don't.
 import test_tabs { BrowserTab, css, wait }
 import ../appealing { begin_appeal, button_for, is_waiting }
-import ../clerk { Clerk, Entry }
+import ../clerk { Clerk, Entry, NearMiss }
 import ../disputes/quarrels { Quarrel }
 import ../disputes/rulings { split_reaction }
 import ../playing {
@@ -83,6 +83,7 @@ fn check_court(tab: BrowserTab, clerk: Clerk, rival: Str) {
   expect caption(tab) == latest.text
   expect is_whole_speech(clerk, latest.text, tab.texts(css(".swallowed s")))
   expect tab.texts(css(".bench")) == [printed_ruling(latest, rival)]
+  expect tab.count(css("u, .miss")) == 0
   expect tab.texts(css(".demands .held")) == held.map(point => "{heading(point)} …{point.gist}")
   expect tab.texts(css(".keepsakes li")) == clerk.keepsakes()
     .map(point => "…{point.gist}" + if clerk.spent.has(point) { " Spent" } else { "" })
@@ -127,6 +128,21 @@ fn check_transcript(tab: BrowserTab, clerk: Clerk, rival: Str, heron_lines: [Tex
   expect tab.count(css(".by-player .ruling")) == 0
   tab.click("Copy")
   expect tab.copied() == script.map(((name, line)) => "{name}: {line}").join("\n")
+}
+
+// There's one of these for each of the rival's lines.
+fn check_misses(tab: BrowserTab, misses: [NearMiss?]) {
+  for turn, miss in misses {
+    row = ".minutes li:nth-child({2 * turn + 2})"
+    expect tab.texts(css("{row} .line u")) == [miss?.underlined].filter_map(it => it)
+    expect tab.texts(css("{row} .ruling + .miss")) == match miss?.words_off {
+      none => List<Text>()
+      some(1) => ["Missed by 1 word"]
+      some(count) => ["Missed by {count} words"]
+    }
+  }
+
+  expect tab.count(css(":is(u, .miss)")) == tab.count(css(".by-rival :is(u, .miss)"))
 }
 
 fn citing(entry: Entry) -> Text { "Line {entry.number}: {entry.text}" }
@@ -180,11 +196,12 @@ fn check_decree(tab: BrowserTab, outcome: Outcome, rival: Str) {
 fn play_and_check(quarrel: Quarrel, style: Style, round: Round = :first) -> Clerk {
   tab = if round is :first { begin_quarrel(quarrel.title) } else { begin_appeal(quarrel) }
   tab.type("Pace", "Untimed")
-  var clerk = Clerk(quarrel, round)
+  var clerk = Clerk(quarrel, round), misses = List<NearMiss?>()
   var heron_lines: List<Text> = [hear_heron(tab, clerk)]
   while clerk.outcome() is none {
     clerk.note(hear_line(tab, clerk, style))
     check_court(tab, clerk, quarrel.rival)
+    misses.push(clerk.near_miss(caption(tab), tab.texts(css(".swallowed s"))))
     expect is_waiting(tab) == (round is :appeal and clerk.outcome() is none)
     answer: Answer? = if is_waiting(tab) { clerk.advice() } else { none }
     if answer is some(chosen) {
@@ -200,6 +217,7 @@ fn play_and_check(quarrel: Quarrel, style: Style, round: Round = :first) -> Cler
   check_decree(tab, outcome, quarrel.rival)
   check_reasons(tab, clerk, quarrel.rival)
   check_transcript(tab, clerk, quarrel.rival, heron_lines)
+  check_misses(tab, misses)
   expect tab.texts(css(".honors .earned"))
     == clerk.honors().map(honor => copy honor_label(clerk.round, honor))
   expect tab.is_visible("Next dispute") == (outcome is :won and quarrel is not :moon)

@@ -21,6 +21,7 @@ table pronouncement(outcome: Outcome) -> Str {
 pub view Verdict(hearing: Hearing, outcome: Outcome) {
   record = hearing.dispute.record(hearing.transcript)
   spent = spent_points(hearing.dispute, hearing.transcript)
+  misses = List.filled_by(hearing.transcript.size, at => hearing.miss_at(at))
   is_won = outcome is :won
   scene = Scene {
     player: if is_won { :proud } else { :slumped },
@@ -51,7 +52,7 @@ pub view Verdict(hearing: Hearing, outcome: Outcome) {
         }
       </ul>
     </aside>
-    <Minutes lines={hearing.transcript} record={record}/>
+    <Minutes lines={hearing.transcript} record={record} misses={misses}/>
   </main>
 }
 
