@@ -1,0 +1,142 @@
+// Misses, from the cut on the cloth to the line in the verdict's transcript.
+import test_tabs { BrowserTab, css }
+import ../appealing {
+  begin_appeal, catch_speech, choose, cut_short, heron_says, is_waiting, let_finish,
+}
+import ../disputes/quarrels { Quarrel }
+import ../disputes/rulings { split_reaction }
+import ../playing { begin_quarrel, caption, is_over, is_rival_speaking, wait_until }
+import ../rules/disputes { Round }
+import ../steering { ask_until, steer_from, understudy }
+
+with test_tabs
+
+// Plays an untimed hearing out, cutting each speech at its first word.
+pub fn hurry_to_verdict(tab: BrowserTab) {
+  loop {
+    wait_until(() => is_rival_speaking(tab) or is_waiting(tab) or is_over(tab))
+    if is_over(tab) { return }
+    if is_waiting(tab) { choose(tab, :prod) } else { tab.press("space") }
+  }
+}
+
+// Takes a hearing that has just begun to its verdict, by way of this line, which `rest` would have
+// finished. Returns the selector of the line's row in the transcript.
+pub fn play_line(tab: BrowserTab, quarrel: Quarrel, round: Round, line: Str, rest: Str) -> Text {
+  said = line.strip_suffix("—") else line.strip_suffix("!") else never
+  reached = steer_from(
+    tab,
+    understudy(tab, quarrel, round),
+    [:prod, :flatter],
+    (_, speech) => split_reaction(speech).1 == "{said}{rest}",
+  )
+  ask_until(tab, said)
+  tab.press(if rest.is_empty() { "n" } else { "space" })
+  shown = caption(tab)
+  expect split_reaction(shown.strip_suffix("!") else shown).1 == (line.strip_suffix("!") else line)
+
+  hurry_to_verdict(tab)
+  row = ".minutes li:nth-child({reached.transcript.size + 1})"
+  expect tab.texts(css("{row} .line")) == [shown]
+  row
+}
+
+// A row's ruling, and then any underlined words and any note.
+fn marks_on(tab: BrowserTab, row: Str) -> List<Text> {
+  [".ruling b", "u", ".miss"].flat_map(part => tab.texts(css("{row} {part}")))
+}
+
+fn marks_for(quarrel: Quarrel, line: Str, rest: Str = "", round: Round = :first) -> List<Text> {
+  tab = if round is :first { begin_quarrel(quarrel.title) } else { begin_appeal(quarrel) }
+  marks_on(tab, play_line(tab, quarrel, round, line, rest))
+}
+
+fn copied_lines(tab: BrowserTab) -> List<Text> {
+  tab.click("Copy")
+  (tab.copied() else panic("nothing was copied")).lines().map(line => copy line)
+}
+
+test "a cut that's a word late is underlined and noted, but not in the copy" {
+  tab = begin_quarrel(Quarrel.goat.title)
+  row = play_line(tab, :goat, :first, "I will give you my goat when—", " the river runs dry")
+  expect marks_on(tab, row) == ["Unfinished", "I will give you my goat", "Missed by 1 word"]
+  copied = copied_lines(tab)
+  expect copied.has("Farmer Burdock: {tab.texts(css("{row} .line"))[0]}")
+  expect copied.size == tab.count(css(".minutes li")) and not copied.join(" ").contains("Missed")
+}
+
+test "a finished refusal is a miss, by way of its true condition if it has one" {
+  (line, underlined, note) = each(
+    ("You shall have my goat when fish wear boots!", "You shall have my goat", "Missed by 4 words"),
+    (
+      "You shall have my goat when the river runs dry!",
+      "You shall have my goat when the river runs",
+      "Missed by 1 word",
+    ),
+  )
+  expect marks_for(:goat, line) == ["Refusal", underlined, note]
+}
+
+test "a cut that's halfway between two concessions missed the earlier" {
+  expect marks_for(:goat, "You shall have my goat when the—", rest: " river runs dry")
+    == ["Unfinished", "You shall have my goat", "Missed by 2 words"]
+}
+
+test "an accusation can be a miss, and the judge's reasons cite it with no underline" {
+  tab = begin_quarrel(Quarrel.teapot.title)
+  line = "I have always adored your tea, since it is really mine!"
+  row = play_line(tab, :teapot, :first, line, "")
+  expect marks_on(tab, row) == ["Accusation", "I have always adored your tea", "Missed by 5 words"]
+  expect tab.texts(css("{row} .ruling")) == ["Accusation A black mark against you."]
+  expect tab.texts(css(".findings q")).has(tab.texts(css("{row} .line"))[0])
+  expect tab.count(css(".findings :is(u, .miss)")) == 0
+}
+
+test "a denial that ran past its confession is a miss" {
+  expect marks_for(:moon, "Nobody bit the moon but me, says nobody!")
+    == ["Denial", "Nobody bit the moon but me", "Missed by 2 words"]
+}
+
+test "a denial that ended on its confession is no miss" {
+  expect marks_for(:moon, "I did not bite the moon very hard!") == ["Admission"]
+}
+
+test "an appeal's transcript shows misses too" {
+  expect marks_for(:goat, "Nobody gets my goat but you, you maddening—", " bird", :appeal)
+    == ["Unfinished", "Nobody gets my goat but you", "Missed by 2 words"]
+}
+
+test "a bluster, a retraction or a plain accusation is no miss, whether cut short or finished" {
+  set_time_limit(120s)
+  (start, rest, ruling) = each(
+    ("Your beak is longer than", " winter", "Insult"),
+    ("My foolish promise about the goat is hereby", " withdrawn", "Taken back"),
+    ("The one who taught my goat to swear was", " you", "Accusation"),
+  )
+  if each(true, false) {
+    expect marks_for(:goat, "{start}—", rest, :appeal) == ["Unfinished"]
+  } else {
+    expect marks_for(:goat, "{start}{rest}!", round: :appeal) == [ruling]
+  }
+}
+
+test "a caught keepsake is no miss, and nor is the heron's reading back of it" {
+  tab = begin_appeal(:goat)
+  _ = let_finish(tab)
+  choose(tab, :flatter)
+  keepsake = catch_speech(tab)
+  choose(tab, :read_back)
+  quotation = heron_says(tab)
+  hurry_to_verdict(tab)
+  expect tab.texts(css(".minutes .line"))[3..5] == [keepsake, quotation]
+  expect tab.count(css(".minutes li:nth-child(2) :is(u, .miss)")) == 2
+  expect tab.count(css(".minutes li:is(:nth-child(4), :nth-child(5)) :is(u, .miss)")) == 0
+}
+
+test "a cut that's too early is noted, but the transcript gains no word that wasn't spoken" {
+  (line, rest) = each(
+    ("I will give you my—", " goat when the river runs dry"),
+    ("You shall have my goat when the river—", " runs dry"),
+  )
+  expect marks_for(:goat, line, rest) == ["Unfinished", "Missed by 1 word"]
+}
