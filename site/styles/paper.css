@@ -116,8 +116,8 @@
 dialog.paper :is(dt, dd, kbd) { color: var(--ink) }
 
 .honors li { display: flex; gap: 0.5rem; color: var(--faded-ink) }
-.briefing .honors { font-size: 0.9rem }
-.briefing .honors li { margin: 0 }
+.briefing .honors { padding-left: 1.1rem; font-size: 0.9rem; list-style: disc }
+.briefing .honors li { display: list-item; margin: 0 }
 .honors .earned { color: var(--ink) }
 .stars { display: flex; gap: 2px; color: #98765a }
 .earned svg { color: #b8720f; fill: var(--gold) }

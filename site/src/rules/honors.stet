@@ -5,13 +5,18 @@ import ./transcript { Line }
 
 pub type Honor = victory | collector | spotless
 
-pub table honor_label(round: Round, honor: Honor) -> Str {
-  :first  | :victory   => "Win the dispute"
-  :first  | :collector => "Win with two keepsakes"
-  :first  | :spotless  => "Win with no black mark, and three drops of oil left"
-  :appeal | :victory   => "Win the appeal"
-  :appeal | :collector => "Win with two unspent keepsakes"
-  :appeal | :spotless  => "Win with no black mark"
+pub fn honor_label(dispute: Dispute, honor: Honor) -> Str {
+  wording(dispute.round(), honor, not dispute.accusations.is_empty())
+}
+
+table wording(round: Round, honor: Honor, has_black_marks: Bool) -> Str {
+  :first  | :victory   | _     => "Win the dispute"
+  :first  | :collector | _     => "Win with two keepsakes"
+  :first  | :spotless  | false => "Win with three drops of oil left"
+  :first  | :spotless  | true  => "Win with no black mark, and three drops of oil left"
+  :appeal | :victory   | _     => "Win the appeal"
+  :appeal | :collector | _     => "Win with two unspent keepsakes"
+  :appeal | :spotless  | _     => "Win with no black mark"
 }
 
 pub fn Honor.is_earned(self, dispute: Dispute, lines: [Line]) -> Bool {

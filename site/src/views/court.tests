@@ -219,7 +219,7 @@ fn play_and_check(quarrel: Quarrel, style: Style, round: Round = :first) -> Cler
   check_transcript(tab, clerk, quarrel.rival, heron_lines)
   check_misses(tab, misses)
   expect tab.texts(css(".honors .earned"))
-    == clerk.honors().map(honor => copy honor_label(clerk.round, honor))
+    == clerk.honors().map(honor => copy honor_label(quarrel.dispute(round), honor))
   expect tab.is_visible("Next dispute") == (outcome is :won and quarrel is not :moon)
   expect tab.is_visible("Hear the appeal") == (outcome is :won and round is :first)
   tab.click("All disputes")

@@ -28,7 +28,7 @@ pub view Playbill() {
       <h3>"Make {game.quarrel.rival} say it"</h3>
       <Demands demands={game.quarrel.dispute().demands} held={[]}/>
       <p class="lesson">{lesson(game.quarrel)}</p>
-      <HonorsOnOffer round={:first}/>
+      <HonorsOnOffer dispute={game.quarrel.dispute()}/>
       <button class="primary big" on.click={game.begin(:first)}>"Begin the hearing"</button>
       if saved.can_appeal(game.quarrel) { <AppealOffer/> }
     </tabs.Panel>
@@ -49,7 +49,7 @@ view AppealOffer() {
       <b>"Flatter"</b>" for a chance at a keepsake. Both backfire just after you've won a demand. "
       <b>"Read back"</b>" spends a keepsake, and always gets an argument."
     </p>
-    <HonorsOnOffer round={:appeal}/>
+    <HonorsOnOffer dispute={game.quarrel.dispute(:appeal)}/>
   </section>
 }
 

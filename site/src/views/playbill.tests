@@ -9,11 +9,23 @@ with test_tabs
 test "the playbill gives the goat's lesson, and says what each star is for" {
   tab = open_tab("/")
   expect tab.texts(css(".lesson"))[0].ends_with(" Half a statement counts for nothing.")
-  expect tab.texts(css(".honors li")) == [
-    "Win the dispute",
-    "Win with two keepsakes",
-    "Win with no black mark, and three drops of oil left",
-  ]
+  expect tab.texts(css(".honors li"))
+    == ["Win the dispute", "Win with two keepsakes", "Win with three drops of oil left"]
+}
+
+test "the other disputes have black marks, and their third star says so" {
+  tab = open_tab("/")
+  tab.click(css("[role=tab] b", text: each(Quarrel.teapot, :bell, :moon).title))
+  expect tab.texts(css(".honors li")).last()
+    == "Win with no black mark, and three drops of oil left"
+}
+
+test "the tab shows the stars that were earned, and the lists of what they're for draw none" {
+  tab = open_blank_tab()
+  visit_with(tab, `{"stars":{"goat":2}}`)
+  expect tab.name_of(css("[aria-selected=true] .stars")) == "2 of 3 stars"
+  expect tab.count(css("[aria-selected=true] .stars svg")) == 3
+  expect tab.count(css(".honors li")) == 6 and tab.count(css(".honors svg")) == 0
 }
 
 test "a browser with old stars keeps its settings, and is offered just that dispute's appeal" {

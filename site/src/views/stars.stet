@@ -1,6 +1,6 @@
 // The stars that a hearing earned, and the best so far.
 import icons { Icon }
-import ../rules/disputes { Round }
+import ../rules/disputes { Dispute }
 import ../rules/hearing { Hearing }
 import ../rules/honors { Honor, honor_label }
 
@@ -13,18 +13,16 @@ pub view Honors(hearing: Hearing) {
         <span role="img" aria-label={if is_earned { "Earned" } else { "Missed" }}>
           <Icon name={icons.star}/>
         </span>
-        {honor_label(hearing.dispute.round(), honor)}
+        {honor_label(hearing.dispute, honor)}
       </li>
     }
   </ul>
 }
 
-// What each star is for.
-pub view HonorsOnOffer(round: Round) {
+// What each star is for. An empty star here would look like one that had been lost.
+pub view HonorsOnOffer(dispute: Dispute) {
   <ul class="honors" aria-label="Stars">
-    for honor in Honor.all {
-      <li><span><Icon name={icons.star}/></span>{honor_label(round, honor)}</li>
-    }
+    for honor in Honor.all { <li>{honor_label(dispute, honor)}</li> }
   </ul>
 }
 

@@ -78,7 +78,7 @@ test "the playbill keeps the best stars, through a worse try and a reload" {
   tab = begin_hearing()
   _ = play(tab, goat_cues)
   expect tab.texts(css(".honors .earned"))
-    == ["Win the dispute", "Win with no black mark, and three drops of oil left"]
+    == ["Win the dispute", "Win with three drops of oil left"]
   tab.click("Argue it again")
   _ = play(tab, goat_cues + ["a fool", "truly sorry", "lovely legs", "will dance"])
   expect tab.count(css(".honors .earned")) == 3 and tab.count(css(".findings .upheld")) == 5
