@@ -58,6 +58,7 @@ pub fn show_playbill(chosen: Quarrel) {
   @quarrel = chosen
   @current = none
   @is_paused = false
+  Window.scroll_to("house")
 }
 
 pub fn begin(round: Round) {

@@ -105,4 +105,15 @@
   .court .pips { justify-content: end }
 }
 
+/* The playbill scrolls, so Begin comes straight after the dispute's title, where it's in sight. */
+@media (width < 36rem), (height < 32rem) {
+  .briefing > :is(h2, .big) { order: -1 }
+  .briefing > .big { margin-top: 0 }
+}
+
+/* Sideways, the stage alone would fill the window, so the briefing stays beside it. */
+@media (width < 52rem) and (height < 32rem) and (orientation: landscape) {
+  main.playbill { grid-template: "stage side" auto "below side" 1fr / minmax(0, 1fr) 16.5rem }
+}
+
 @keyframes appear { from { opacity: 0; scale: 0.8 } }

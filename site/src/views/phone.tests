@@ -9,6 +9,7 @@ import ../rules/answers { Answer }
 import ../rules/clauses { join_words }
 import ../rules/disputes { Round }
 import ../steering { ask_until, steer_from, understudy }
+import ./minutes { hurry_to_verdict, play_line }
 
 with test_tabs
 
@@ -293,6 +294,58 @@ test "the pace's name has as much room on a phone as in a large window" {
   for screen in phones {
     tab.resize(screen.width, screen.height)
     expect (screen, tab.bounding_box("Pace").width) == (screen, whole_width)
+  }
+}
+
+// Begin is wholly in the window, and covers nothing.
+fn check_begin(tab: BrowserTab, screen: Screen) {
+  window = BoundingBox { x: 0.0, y: 0.0, width: F64(screen.width), height: F64(screen.height) }
+  begin = tab.bounding_box("Begin the hearing")
+  expect (screen, contains(window, begin)) == (screen, true)
+  others = tab.bounding_boxes(css(".briefing :is(h2, h3, p, li), .theatre, [role=tab]"))
+  expect (screen, others.filter(other => other.overlaps(begin))) == (screen, [])
+  expect not tab.overflows_horizontally(css("html"))
+}
+
+test "each dispute's playbill opens with Begin in sight, though its tab had to be scrolled to" {
+  set_time_limit(120s)
+  screen = each(phones)
+  tab = open_blank_tab()
+  tab.add_touch_screen()
+  tab.resize(screen.width, screen.height)
+  visit_with(tab, each(a_star_for_each, "\{}"))
+  check_begin(tab, screen)
+  for quarrel in Quarrel.all.reversed() {
+    tab.tap(css("[role=tab] b", text: quarrel.title))
+    expect tab.texts(css(".briefing h2")) == [quarrel.title]
+    check_begin(tab, screen)
+  }
+}
+
+test "the playbill opens with Begin in sight after a verdict that was scrolled" {
+  set_time_limit(120s)
+  screen = each(phones)
+  tab = begin_on_phone(:goat, screen)
+  hurry_to_verdict(tab)
+  tab.scroll_by(css(".decree"), 0.0, 300.0)
+  tab.tap("All disputes")
+  check_begin(tab, screen)
+}
+
+test "a verdict's underlines and notes fit each screen, with each note under its ruling" {
+  set_time_limit(5m)
+  line = each("when fish wear boots!", "when the river runs dry!")
+  tab = begin_on_phone(:goat, phones[0])
+  row = play_line(tab, :goat, :first, "You shall have my goat {line}", "")
+  for screen in phones[..] + [Screen { width: 1280, height: 600 }] {
+    tab.resize(screen.width, screen.height)
+    expect not tab.overflows_horizontally(css("html"))
+    paper = tab.bounding_box(css(".minutes"))
+    expect tab.bounding_boxes(css("u, .miss")).all(box => contains(paper, box))
+
+    (ruling, note) = (tab.bounding_box(css("{row} .ruling")), tab.bounding_box(css("{row} .miss")))
+    expect note.x == ruling.x and note.y >= ruling.y + ruling.height
+    expect not note.overlaps(tab.bounding_box(css("{row} u")))
   }
 }
 
