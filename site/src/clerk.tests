@@ -50,7 +50,8 @@ pub fn Clerk.note(edit self, text: Str) {
   @temper = (@temper + if is_cut_off { 1 } else { -2 }).clamp(0, 4)
 }
 
-// For a miss, the statement to underline, if it was all spoken, and how many words off the line was.
+// For a miss, the statement to underline, if it was all spoken, and how many words off the line
+// was.
 pub data NearMiss { underlined: Text?, words_off: Int }
 
 // Finds the key's concessions that a speech starts with. The swallowed words needn't have commas.

@@ -2,8 +2,9 @@
 import ./answers { Answer }
 import ./clauses { split_words }
 import ./disputes { Dispute }
+import ./grammar { understand }
 import ./judge { Outcome }
-import ./misses { Miss, miss_in }
+import ./misses { Miss, miss_in, would_concede }
 import ./retorts { retort }
 import ./rival { next_speech }
 import ./transcript { Line, Speaker }
@@ -102,6 +103,27 @@ pub fn Hearing.can_interrupt(self) -> Bool { @speaker == :rival and @spoken > 0 
 // before it, so nothing more has to be remembered.
 pub fn Hearing.miss_at(self, at: Int) -> Miss? {
   require 0 <= at < @transcript.size
+  spec said = @transcript[at].words
+  claim if @transcript[at].speaker == :player {
+    result is none
+  } else {
+    speech = next_speech(@dispute, @transcript[..at])
+    (result is not none)
+        == (not would_concede(@dispute.phrasebook(), speech, said.size)
+          and any cut in 0..=speech.size { would_concede(@dispute.phrasebook(), speech, cut) })
+      and if result is some(miss) { miss.is_true_of(@dispute.phrasebook(), speech, said.size) }
+  }
+
+  // A line that concedes is never called a miss.
+  claim if understand(@dispute.phrasebook(), said) is some(:concedes(_)) { result is none }
+
+  // What's underlined was really spoken, and would have been a concession had the line ended there.
+  claim if result is some(miss) and miss.concession is some(span) {
+    0 <= span.from <= span.to < said.size
+      and understand(@dispute.phrasebook(), said[..span.to]) is some(:concedes(_))
+  }
+
+  claim never panics
 
   line = @transcript[at]
   if line.speaker == :player { return none }
