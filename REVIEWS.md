@@ -48,3 +48,60 @@ README.md names both of these, so I haven't counted them as bugs.
   up—" in the bell's appeal reads as a promise, and "I nibbled—" in the moon's as an admission. Each
   counts for nothing, and costs a drop of oil. README.md says that the scripts are worded to avoid an
   outright concession there.
+
+## 2027-01-09, a second review, of commit 27972d9
+
+The code is the same as for the review above, so its three bugs stand, and I looked where it didn't. I
+found no wrong transcript, verdict or saved star, and three more small bugs. All of it was tried on the
+built page in Chromium, and none on a real phone or with a screen reader.
+
+### What I tried
+
+- Two hearings in real time at the Furious pace, one with the processor slowed six times. Words came
+  within 35 ms of their time at every temper, and all 26 cuts kept just the words on the cloth.
+- In mid-speech: a change of pace, a hidden tab, leaving the page and going Back, turning the phone,
+  two fingers at once, and a double press on Pause and on Carry on. The recess in five phone windows.
+- Winning all four appeals with three stars, and reloading. Copy, with the real clipboard.
+- Moving the focus by keyboard, keys after a click on no control, and French and Russian keyboards.
+- High contrast, larger type and other fonts, and the playbill in 14 more windows.
+- Cuts that end on a word such as "in", which the answer key doesn't have to list.
+
+### Bugs, worst first
+
+1. **In high contrast, the lamp never runs down and a black mark never shows.**
+   - Input: turn on forced colors, as a Windows contrast theme does. I used Chromium's emulation, both
+     dark and light. In The Borrowed Teapot, catch the first speech and let the accusation finish.
+   - Right: the slate shows ten of twelve drops and one black mark of two, as it does in the usual
+     colors. They're the only warning of either way to lose.
+   - Seen: all twelve drops and both marks are the same empty outline, and no number is shown.
+2. **An accusation that was stopped comes back word for word, ahead of those that are unheard.**
+   - Input: the goat's appeal, when it opens with "Somebody let a goat into my garden" or "Judge, his
+     goat ate all my cabbages". Catch the first speech on its first concession, Flatter, and cut the
+     accusation before its last word. Prod, catch a demand in the same way, and Flatter again.
+   - Right: one of Farmer Burdock's other two accusations. README.md says that "unheard speeches come
+     before repeats", and cutting before the last word is just what the playbill teaches.
+   - Seen: after their exclamations, lines 4 and 8 are both "On the eve of the show you deflated my—".
+     The teapot's appeal repeats "The beak that emptied my fish pond was—" in the same way.
+3. **In a wider font, Read back spills out of its button on a phone held sideways.**
+   - Input: a browser that has none of the fonts that the page names, so that it uses its own serif.
+     Mine was DejaVu Serif. At 844x390 or 667x375, begin the goat's appeal and cut the first speech.
+   - Right: README.md says that the buttons are in sight, and that a hearing needs no scrolling.
+   - Seen: "No keepsake to spend" runs 23 pixels below its button and off the window, and the page
+     is 16 pixels too high. Upright, it fits. The page brings no font of its own, and here it's
+     usually drawn in the narrow Liberation Serif, so try a real phone too.
+
+### For the owner to decide
+
+- **A double press on Carry on interrupts the rival.** Pause in mid-speech at 1280x800, 844x390 or
+  667x375, and press Carry on twice, 120 ms apart. The second press lands on the stage, so the line is
+  "Hear me, Judge! I will—", and a drop of oil is gone. README.md says that a press on the stage
+  counts, but an appeal's answers and the verdict are both guarded against such a late press.
+- **Two more whole sentences are ruled "Unfinished",** both in the moon's appeal: "I shall put the moon
+  back in—" and "I cast my net in—". They come through a gap that README.md names: a cut that stops on
+  a word such as "in" needn't be in the answer key, so the key doesn't bring it up to be read.
+- **With the browser's type set to 24 pixels,** the playbill at 390x700 opens with Begin below the
+  window, and Mute partly off its right edge. At 20 pixels it fits.
+- **N and P do nothing while a Russian keyboard layout is on.** Their buttons are still there.
+- **Choosing a dispute with an arrow key doesn't scroll the playbill to its top** at 800x600, though
+  README.md says that choosing one does in any window. The tab and Begin stay in sight, so it may be
+  README.md that should change.
