@@ -15,11 +15,20 @@ A_STAR_FOR_EACH = {
     "stars": {"goat": 1, "teapot": 1, "bell": 1, "moon": 1},
 }
 
-# The page's clock runs fast, so that the heron's turns don't take minutes.
-FAST_CLOCK = """{
-  const speed = 40, wait = setTimeout, now = performance.now.bind(performance)
-  window.setTimeout = (call, delay = 0, ...rest) => wait(call, delay / speed, ...rest)
-  performance.now = () => now() * speed
+# The page's timers go off only while a test waits, and then one after another with no delay.
+STEPPED_CLOCK = """{
+  const timers = new Map()
+  let now = 0, last_id = 0
+  performance.now = () => now
+  window.setTimeout = (call, delay = 0) => (timers.set(++last_id, [now + delay, call]), last_id)
+  window.clearTimeout = id => timers.delete(id)
+  window.runNextTimer = () => {
+    for (const [id, [due, call]] of [...timers].sort((a, b) => a[1][0] - b[1][0]).slice(0, 1)) {
+      timers.delete(id)
+      now = due
+      call()
+    }
+  }
 }"""
 
 
@@ -53,7 +62,7 @@ class Tab:
         self.session = self.send("Target.attachToTarget", flatten=True, **target)
         self.send("Page.enable")
         saved = json.dumps(json.dumps(A_STAR_FOR_EACH))
-        for source in [FAST_CLOCK, f"localStorage['let-me-finish'] = {saved}"]:
+        for source in [STEPPED_CLOCK, f"localStorage['let-me-finish'] = {saved}"]:
             self.send("Page.addScriptToEvaluateOnNewDocument", source=source)
         return self
 
@@ -94,7 +103,7 @@ class Tab:
         deadline = time.monotonic() + 60
         while not self.count(selector):
             assert time.monotonic() < deadline, f"{selector} never showed"
-            time.sleep(0.005)
+            self.run("window.runNextTimer?.()")
 
     def click(self, label):
         self.run(f"""[...document.querySelectorAll("button, [role=tab]")]
@@ -133,3 +142,11 @@ class Tab:
         self.wait_for(".rival .talking")
         while self.is_rival_speaking():
             self.click("Next word")
+
+    def is_over_after_heron(self):
+        """Gives the first answer if one is asked for, and waits for the next speech or the verdict."""
+        if self.count(".choices"):
+            self.wait_for("#prod:enabled")
+            self.click("Prod")
+        self.wait_for(".rival .talking, .verdict")
+        return self.count(".verdict") == 1

@@ -54,8 +54,21 @@ def test_the_teapots_lamp_runs_down(tab, colors):
     expect_gauges(tab, ["●●●●●●●●●○○○", "●○○○", "●○"], colors)
 
 
+def test_every_gauge_shows_what_a_screen_reader_is_told(tab, colors):
+    # Between them, these empty the lamp, and fill the temper and the black marks.
+    for is_appeal, hear in [(False, tab.cut_short), (False, tab.let_finish), (True, tab.cut_short)]:
+        tab.begin("The Missing Moon" if is_appeal else "The Midnight Bell", is_appeal)
+        while not tab.is_over_after_heron():
+            hear()
+            labels = tab.run('[...document.querySelectorAll(".pips")].map(it => it.ariaLabel)')
+            levels = [map(int, label.split(" of ")) for label in labels]
+            expect_gauges(tab, ["●" * level + "○" * (most - level) for level, most in levels], colors)
+
+
 with Tab() as tab:
-    tab.resize(1280, 800)
     for colors in ["usual", "dark", "light"]:
         set_colors(tab, colors)
-        test_the_teapots_lamp_runs_down(tab, colors)
+        for width, height in [(360, 640), (1280, 800)]:
+            tab.resize(width, height)
+            test_every_gauge_shows_what_a_screen_reader_is_told(tab, colors)
+            test_the_teapots_lamp_runs_down(tab, colors)
