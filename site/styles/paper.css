@@ -77,6 +77,11 @@
 .oil .lit { background: #c67a12 }
 .temper .lit { background: var(--red) }
 
+/* Forced colors paint over any background that isn't one of the system's own colors. */
+@media (forced-colors: active) {
+  .gauges .pips .lit { background: CanvasText }
+}
+
 .paper button:not(.primary) { border: 1px solid #a98a63; background: none; color: var(--ink) }
 .paper button:not(.primary):hover { background: #6b4c351a }
 
