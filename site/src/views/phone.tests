@@ -1,6 +1,8 @@
 // A hearing on a phone, which is measured in Chromium.
 import test_tabs { BoundingBox, BrowserTab, css, open_blank_tab, wait }
-import ../appealing { a_star_for_each, button_for, choose, heron_says, is_waiting, visit_with }
+import ../appealing {
+  a_star_for_each, button_for, choose, cut_short, heron_says, is_waiting, visit_with,
+}
 import ../clerk { Clerk }
 import ../disputes/quarrels { Quarrel }
 import ../disputes/rulings { AnswerKey, split_reaction }
@@ -20,6 +22,14 @@ const phones = [
   Screen { width: 667, height: 375 },
   Screen { width: 390, height: 700 },
   Screen { width: 360, height: 640 },
+]
+
+// These are held sideways, and have lost some height to an address bar.
+const short_phones = [
+  Screen { width: 740, height: 304 },
+  Screen { width: 640, height: 304 },
+  Screen { width: 667, height: 331 },
+  Screen { width: 568, height: 320 },
 ]
 
 fn begin_on_phone(quarrel: Quarrel, screen: Screen, round: Round = :first) -> BrowserTab {
@@ -77,7 +87,7 @@ fn puppet(tab: BrowserTab, side: Str) -> BoundingBox {
 // to use, and clear of all the rest.
 fn check_fit(tab: BrowserTab, screen: Screen) {
   window = BoundingBox { x: 0.0, y: 0.0, width: F64(screen.width), height: F64(screen.height) }
-  var parts = List<(Text, BoundingBox, BoundingBox)>()
+  var parts = List<(Text, BoundingBox, BoundingBox)>(), faults = List<Text>()
 
   cloth = tab.bounding_box(css(".cloth"))
   for words in [".said .word, .ending, .swallowed s", ".bench .ruling", ".retort .word"] {
@@ -86,7 +96,7 @@ fn check_fit(tab: BrowserTab, screen: Screen) {
 
   for side in ["player", "rival"] {
     box = puppet(tab, side)
-    expect box.height >= 80.0
+    if box.height < 80.0 { faults.push("{side} is too small") }
     parts.push((side, box, cloth))
   }
 
@@ -105,7 +115,6 @@ fn check_fit(tab: BrowserTab, screen: Screen) {
     expect tab.bounding_boxes(css("#{answer.name} > *")).all(words => contains(button, words))
   }
 
-  var faults = List<Text>()
   for at, (name, box, frame) in parts {
     if not contains(window, box) or not contains(frame, box) { faults.push("{name} is cut off") }
     for (other, other_box, _) in parts[..at] {
@@ -114,6 +123,26 @@ fn check_fit(tab: BrowserTab, screen: Screen) {
   }
 
   expect (screen, faults) == (screen, [])
+}
+
+test "the moon's black marks and unspent keepsakes are in sight on a short phone" {
+  set_time_limit(120s)
+  (screen, round) = (each(short_phones), each(Round.all))
+  tab = begin_on_phone(:moon, screen, round: round)
+  wait_until(() => is_rival_speaking(tab))
+  check_fit(tab, screen)
+  _ = cut_short(tab)
+  wait(500ms)
+  check_fit(tab, screen)
+  expect tab.count(css(".demands li")) == 4 and tab.name_of(css(".marks .pips")) == "0 of 2"
+  if round is :appeal {
+    expect is_waiting(tab) and tab.texts(css(".unspent")) == ["0 unspent"]
+  }
+
+  // The page has nowhere to scroll to.
+  stage = tab.bounding_box(css(".theatre"))
+  tab.scroll_by(css(".theatre"), 100.0, 100.0)
+  expect tab.bounding_box(css(".theatre")) == stage
 }
 
 fn hear_heron(tab: BrowserTab, screen: Screen) {
