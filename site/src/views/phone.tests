@@ -1,7 +1,7 @@
 // A hearing on a phone, which is measured in Chromium.
 import test_tabs { BoundingBox, BrowserTab, css, open_blank_tab, wait }
 import ../appealing {
-  a_star_for_each, button_for, choose, cut_short, heron_says, is_waiting, visit_with,
+  a_star_for_each, button_for, catch_speech, choose, cut_short, heron_says, is_waiting, visit_with,
 }
 import ../clerk { Clerk }
 import ../disputes/quarrels { Quarrel }
@@ -31,6 +31,19 @@ const short_phones = [
   Screen { width: 667, height: 331 },
   Screen { width: 568, height: 320 },
 ]
+
+// README.md's promise covers any window that's at least as large as one of these.
+const smallest_windows = [Screen { width: 568, height: 304 }, Screen { width: 360, height: 640 }]
+
+// These have the least room of any in their layouts.
+const tight_windows = [
+  Screen { width: 568, height: 304 },
+  Screen { width: 960, height: 304 },
+  Screen { width: 568, height: 368 },
+  Screen { width: 960, height: 368 },
+]
+
+const every_phone = phones[..] + short_phones + tight_windows
 
 fn begin_on_phone(quarrel: Quarrel, screen: Screen, round: Round = :first) -> BrowserTab {
   tab = open_blank_tab()
@@ -158,7 +171,7 @@ fn hear_heron(tab: BrowserTab, screen: Screen) {
 
 test "a whole hearing is played on a phone by touch, with everything in sight after every word" {
   set_time_limit(5m)
-  screen = each(phones)
+  screen = each(phones[..] + short_phones)
   tab = begin_on_phone(:moon, screen)
   key = AnswerKey(:moon)
   buttons = tab.bounding_box(css(".controls"))
@@ -181,7 +194,7 @@ test "a whole hearing is played on a phone by touch, with everything in sight af
 
 test "a whole appeal is played on a phone by touch, with everything in sight after every word" {
   set_time_limit(5m)
-  screen = each(phones)
+  screen = each(phones[..] + short_phones)
   tab = begin_on_phone(:moon, screen, round: :appeal)
   var clerk = Clerk(:moon, :appeal), given = Set<Answer>()
   expect tab.name_of(css(".oil .pips")) == "11 of 11"
@@ -271,7 +284,7 @@ test "a dispute's longest speech fits each phone, with its ruling and the heron'
 
   if is_waiting(tab) { choose(tab, :flatter) }
   wait_until(() => tab.texts(css(".retort")).join("").ends_with("."))
-  for screen in phones {
+  for screen in every_phone {
     tab.resize(screen.width, screen.height)
     check_fit(tab, screen)
 
@@ -302,7 +315,7 @@ test "a dispute's longest quotation fits each phone, in the room that's kept for
   )
   ask_until(tab, longest)
   tab.press("space")
-  for screen in phones {
+  for screen in every_phone {
     tab.resize(screen.width, screen.height)
     check_fit(tab, screen)
   }
@@ -311,7 +324,7 @@ test "a dispute's longest quotation fits each phone, in the room that's kept for
   choose(tab, :read_back)
   expect heron_says(tab) == "You said yourself, “{longest}”."
   expect tab.bounding_box(css(".cloth > svg")) == puppets
-  for screen in phones {
+  for screen in every_phone {
     tab.resize(screen.width, screen.height)
     check_fit(tab, screen)
   }
@@ -320,10 +333,41 @@ test "a dispute's longest quotation fits each phone, in the room that's kept for
 test "the pace's name has as much room on a phone as in a large window" {
   tab = begin_on_phone(:moon, Screen { width: 1600, height: 900 })
   whole_width = tab.bounding_box("Pace").width
-  for screen in phones {
+  for screen in every_phone {
     tab.resize(screen.width, screen.height)
     expect (screen, tab.bounding_box("Pace").width) == (screen, whole_width)
   }
+}
+
+// Each is at the edge of one of the style sheets' layouts, or is a common size.
+const widths = [360, 480, 568, 575, 576, 640, 768, 831, 832, 1024, 1366, 1920]
+const heights = [304, 340, 367, 368, 440, 511, 512, 560, 600, 640, 703, 704, 800, 1024]
+
+test "the oil and the black marks are in sight in any window, however full the slate is" {
+  set_time_limit(5m)
+  quarrel = each(Quarrel.all)
+  tab = begin_on_phone(quarrel, phones[0], round: :appeal)
+  _ = cut_short(tab)
+  for _ in 0..4 {
+    choose(tab, :flatter)
+    _ = catch_speech(tab, quarrel)
+  }
+
+  expect tab.count(css(".keepsakes li")) == 4
+  var hidden_in = List<Screen>()
+  for width in widths {
+    for height in heights {
+      if not smallest_windows.any(it => width >= it.width and height >= it.height) { continue }
+      tab.resize(width, height)
+      window = BoundingBox { x: 0.0, y: 0.0, width: F64(width), height: F64(height) }
+      (slate, gauges) = (tab.bounding_box(css("aside")), extent(tab, ".gauges :is(dt, .pips)"))
+      if not contains(window, gauges) or not contains(slate, gauges) {
+        hidden_in.push(Screen { width, height })
+      }
+    }
+  }
+
+  expect hidden_in == []
 }
 
 // Begin is wholly in the window, and covers nothing.
