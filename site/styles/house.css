@@ -122,5 +122,4 @@ button.primary:hover { background: #b93322 }
 @media (width < 52rem) {
   .programme { grid-template-columns: 1fr 1fr }
   main { grid-template: "stage" "side" "below" / minmax(0, 1fr) }
-  main.court { grid-template-areas: "stage" "below" "side" }
 }

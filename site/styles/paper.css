@@ -77,6 +77,12 @@
 .oil .lit { background: #c67a12 }
 .temper .lit { background: var(--red) }
 
+/* In a low window the keepsakes go below the gauges, which they would push out of sight. */
+@media (height < 44rem) {
+  .court .paper > :is(h3, .hint, .keepsakes) { order: 2 }
+  .paper .gauges { margin-top: 0 }
+}
+
 /* Forced colors paint over any background that isn't one of the system's own colors. */
 @media (forced-colors: active) {
   .gauges .pips .lit { background: CanvasText }

@@ -1,6 +1,6 @@
-/* On a phone a hearing is exactly as high as the window, since a swipe to scroll it would interrupt.
-   The words get their room first, and the puppets have what's left. */
-@media (width < 36rem), (height < 32rem) {
+/* On a phone or in a small window, a hearing is exactly as high as the window, since a swipe to scroll
+   it would interrupt. The words get their room first, and the puppets have what's left. */
+@media (width < 52rem), (height < 32rem) {
   .house:has(.court) {
     display: grid;
     grid-template: auto minmax(0, 1fr) / minmax(0, 1fr);
@@ -90,19 +90,43 @@
 }
 
 /* Upright, the gauges stand side by side, each under its name. */
-@media (width < 36rem) and ((height >= 32rem) or (orientation: portrait)) {
+@media ((width < 52rem) or (height < 32rem)) and (orientation: portrait) {
   .court .gauges dt { grid-row: 3 }
   .court .gauges dd:not(.hint) { grid-row: 4; align-self: center }
   .house:has(.court) { min-height: 31rem }
 }
 
 /* Sideways, the slate and the buttons are beside the stage. */
-@media (height < 32rem) and (orientation: landscape) {
+@media ((width < 52rem) or (height < 32rem)) and (orientation: landscape) {
   main.court { grid-template: "stage side" minmax(0, 1fr) "stage below" auto / minmax(0, 1fr) 16.5rem }
   .court .speech { min-height: 3lh; font-size: clamp(17px, 3.7cqw, 1.3rem) }
   .court .paper { grid-template-columns: auto minmax(0, 1fr); align-items: center }
   .court .demands small { display: block }
   .court .pips { justify-content: end }
+}
+
+/* With an address bar there's less height still. The stage takes the title's place, and the slate is
+   set close. */
+@media (height < 23rem) and (orientation: landscape) {
+  .house:has(.court) { grid-template-rows: minmax(0, 1fr); padding: 4px }
+  .house:has(.court) > * { grid-area: 1 / 1 }
+  .house:has(.court) > header { z-index: 1; place-self: start end }
+  .house:has(.court) h1 { position: absolute; width: 1px; height: 1px; overflow: hidden; clip-path: inset(50%) }
+
+  main.court {
+    grid-template-areas: "stage ." "stage side" "stage below";
+    grid-template-rows: 44px minmax(0, 1fr) auto;
+    gap: 4px;
+  }
+
+  .court .theatre { padding: 3px }
+  .court .captions { padding-inline: 6px }
+  .court .speech { min-height: 4lh; font-size: 17px }
+  .court .paper { gap: 1px 8px; padding-block: 4px; line-height: 1.05 }
+  .court .paper > h2 { font-size: 0.85rem }
+  .court .paper > h3 { padding-top: 2px }
+  .court .paper > .demands { gap: 1px; margin: 0; font-size: 0.9rem }
+  .court .demands li { line-height: 1.05 }
 }
 
 /* The playbill scrolls, so Begin comes straight after the dispute's title, where it's in sight. */
