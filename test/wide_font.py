@@ -2,11 +2,15 @@
 """Fits a hearing to a phone in DejaVu Serif, which is a quarter wider than the page's own fonts."""
 import json
 import os
+import pathlib
 import sys
 
 from chromium import Tab
 
 FONT = "'DejaVu Serif'"
+
+# The last is the narrowest window that hasn't a phone's layout.
+WINDOWS = [(844, 390), (667, 375), (390, 700), (360, 640), (640, 304), (568, 320), (832, 900)]
 
 # Lists what's wrong with the layout. Text is measured by its own lines, since it can spill out of
 # its element.
@@ -60,10 +64,45 @@ def test_read_back_fits_its_button(tab):
         expect_fit(tab, [(844, 390), (667, 375)])
 
 
+def concessions_in_the_answer_key():
+    keys = pathlib.Path("site/src/disputes/rulings").glob("**/*.txt")
+    sections = [section.splitlines() for key in keys for section in key.read_text().split("\n\n")]
+    kinds = ("promise |", "admission |", "compliment |")
+    return [line.strip() for lines in sections if lines[0].startswith(kinds) for line in lines[1:]]
+
+
+def catch_or_stop(tab, concessions):
+    """Cuts the speech at its concession, or as soon as it can't come to one."""
+    while tab.is_rival_speaking():
+        _, has_begun, said = tab.text(".said").replace("?", "!").rpartition("! ")
+        is_hopeless = has_begun and not any(it.startswith(said) for it in concessions)
+        is_opening = said.startswith("Forget")
+        tab.click("Interrupt!" if said in concessions or is_hopeless and not is_opening else "Next word")
+
+
+def test_every_line_fits(tab):
+    concessions, forecasts = concessions_in_the_answer_key(), set()
+    for title in ["Goat", "Teapot", "Bell", "Moon"]:
+        for is_appeal in [False, True]:
+            begin(tab, title, is_appeal)
+            while not tab.is_over_after_heron():
+                expect_fit(tab, WINDOWS)
+                catch_or_stop(tab, concessions)
+                expect_fit(tab, WINDOWS)
+                if tab.count(".choices"):
+                    forecasts.update(tab.text(f"#{it} small") for it in ["prod", "flatter", "read_back"])
+                    tab.wait_for("#prod:enabled")
+                    tab.click("Read back" if tab.count("#read_back:enabled") else "Flatter")
+
+    # There are five moves, for him and for her, and "No keepsake to spend".
+    assert len(forecasts) == 11, forecasts
+
+
 with Tab() as tab:
     if not tab.run(f"""new FontFace("it", "local({FONT})").load().then(() => true, () => false)"""):
         with open(os.environ["SKIP_FILE"], "w") as reason:
             reason.write(f"{FONT} isn't installed")
         sys.exit()
 
+    test_every_line_fits(tab)
     test_read_back_fits_its_button(tab)
