@@ -81,8 +81,10 @@ button.primary:hover { background: #b93322 }
 .choices small { font-size: 0.9rem; font-style: italic; font-weight: 400 }
 .choices kbd { border: 1px solid #7a5238; background: #26150f; color: var(--cream) }
 
-/* The buttons are as high as the answers that take their place, so that nothing moves. */
+/* The buttons are as high as the answers that take their place, so that nothing moves unless an
+   answer needs another line. */
 .appeal .controls .big { height: 3.4rem }
+.appeal .choices .big { height: auto; min-height: 3.4rem }
 
 .buttons { display: flex; flex-wrap: wrap; gap: 0.5rem }
 .buttons > * { flex: auto }

@@ -51,7 +51,7 @@
   /* An appeal keeps room for a quotation of two lines, and for the answers' forecasts. */
   .court.appeal .retort:not(.opening) { align-self: center; line-height: 1.1 }
   .court.appeal .captions { grid-template-rows: 1fr minmax(2.3rem, auto) minmax(2.4rem, auto) }
-  .court.appeal .controls .big { height: 52px }
+  .court.appeal .controls .big { height: auto; min-height: 52px }
   .court .choices { gap: 4px; max-width: none }
   .court .choices .big { justify-content: start; padding: 3px 2px 0; font-size: 0.95rem; line-height: 1.05 }
   .court .choices small { margin-block: auto; font-size: 13px; line-height: 1 }
@@ -96,9 +96,9 @@
   .house:has(.court) { min-height: 31rem }
 }
 
-/* Sideways, the slate and the buttons are beside the stage. */
+/* Sideways, the slate and the buttons are beside the stage. In a wider font, they get more room. */
 @media ((width < 52rem) or (height < 32rem)) and (orientation: landscape) {
-  main.court { grid-template: "stage side" minmax(0, 1fr) "stage below" auto / minmax(0, 1fr) 16.5rem }
+  main.court { grid-template: "stage side" minmax(0, 1fr) "stage below" auto / minmax(0, 1fr) max(16.5rem, 28ch) }
   .court .speech { min-height: 3lh; font-size: clamp(17px, 3.7cqw, 1.3rem) }
   .court .paper { grid-template-columns: auto minmax(0, 1fr); align-items: center }
   .court .demands small { display: block }
