@@ -1,6 +1,8 @@
 // Going back to a hearing after a pause.
 import test_tabs { BrowserTab, css, wait }
+import ../appealing { begin_appeal, cut_short }
 import ../playing { begin_hearing, caption, is_rival_speaking, wait_for, wait_until }
+import ../rules/pacing { Pace }
 
 with test_tabs
 
@@ -42,4 +44,91 @@ test "Space cuts in at once after Carry on, and so does the stage after half a s
   wait(if is_by_key { 120ms } else { 600ms })
   if is_by_key { tab.press("space") } else { tab.click(css(".theatre")) }
   expect caption(tab).ends_with("my goat—") and tab.texts(css(".bench b")) == ["Promise"]
+}
+
+type Millis = Int where 0 <= it <= 1200
+type Deed = pause_and_carry_on | pause_and_escape | stage | button | space | nothing
+
+// How long the player has to cut in after a word, while the rival is calm.
+table chance_to_cut(pace: Pace) -> Int? {
+  :untimed => none
+  :gentle  => 1000
+  :lively  => 680
+  :furious => 450
+}
+
+test "a pause costs no chance to cut, and a press that's ignored changes nothing" (
+  pace: Pace,
+  steps: List<(Millis, Deed)>,
+) {
+  set_time_limit(5m)
+  tab = begin_hearing()
+  wait_until(() => is_rival_speaking(tab))
+  tab.type("Pace", pace.label)
+  var words = 1, deaf_for = 0, time_had = 0
+  for (gap, deed) in [(0, Deed.pause_and_carry_on)] + steps {
+    wait(Duration.from_ms(gap))
+    time_had += max(gap - deaf_for, 0)
+    deaf_for = max(deaf_for - gap, 0)
+    if chance_to_cut(pace) is some(chance) {
+      (words, time_had) = (words + time_had / chance, time_had % chance)
+    }
+
+    if words > 10 { return }  // The shortest first speech may be over.
+    expect words_said(tab) == words
+    (said, screen) = (caption(tab), tab.screen())
+    match deed {
+      :pause_and_carry_on | :pause_and_escape => {
+        tab.press("p")
+        if deed is :pause_and_escape { tab.press("escape") } else { tab.click("Carry on") }
+        (deaf_for, time_had) = (500, 0)
+      }
+      :stage => tab.click(css(".theatre"))
+      :button => tab.click("Interrupt!")
+      :space => tab.press("space")
+      :nothing => {}
+    }
+
+    if deed is :button | :space or (deed is :stage and deaf_for == 0) {
+      expect caption(tab) == "{said}—" and tab.count(css(".oil .lit")) == 9
+      return
+    }
+
+    expect tab.screen() == screen
+  }
+}
+
+test "a double press outside the recess costs no speech" {
+  tab = begin_hearing()
+  wait_for(tab, ["my goat"])
+  tab.point_at(css(".theatre"), 50.0, 300.0)
+  tab.press("p")
+  for _ in 0..2 {
+    tab.pointer_down()
+    tab.pointer_up()
+    wait(120ms)
+  }
+
+  expect not tab.is_visible("The court is in recess") and is_rival_speaking(tab)
+}
+
+// Interrupt and the answers work at once, so a second press mustn't be able to land on them.
+test "Carry on never lies over a control, in any window" {
+  set_time_limit(120s)
+  tab = begin_appeal(:goat)
+  wait_until(() => is_rival_speaking(tab))
+  if each(false, true) { _ = cut_short(tab) }
+  tab.press("p")
+  var clashes = List<(Int, Int)>()
+  for width in [360, 390, 568, 667, 768, 844, 1280, 1920] {
+    for height in [304, 390, 520, 600, 640, 720, 844, 1080, 1300, 1500] {
+      if width < 568 and height < 640 { continue }
+      tab.resize(width, height)
+      carry_on = tab.bounding_box("Carry on")
+      controls = tab.bounding_boxes(css(".controls button, header :is(button, select)"))
+      if controls.any(control => control.overlaps(carry_on)) { clashes.push((width, height)) }
+    }
+  }
+
+  expect clashes == []
 }
