@@ -11,6 +11,9 @@ import ./sound
 // An interruption that comes late would land on an answer, so none is taken for this long.
 const answer_delay = 500ms
 
+// A second press on Carry on would land on the stage, so the stage takes none for this long.
+const settling_time = 500ms
+
 pub var quarrel = Quarrel.goat
 
 // This is none while the playbill is showing.
@@ -23,8 +26,9 @@ live is_waiting = @current is some(open) and open.is_waiting
 pub live is_taking_answers = @is_waiting and @has_delay_passed and not @is_paused
 live position = @current.map(open => (open.transcript.size, open.spoken))
 
+// A word's time starts only once the stage can be pressed, so that a pause costs no chance to cut.
 task perform {
-  run while @is_in_session and not @is_paused and not @is_waiting
+  run while @is_in_session and not @is_paused and not settle.running and not @is_waiting
   restart on @position, saved.pace
 
   delay = time_to_next_word(@current else return, saved.pace) else return
@@ -80,6 +84,10 @@ pub fn interrupt() {
   if edit @current is some(open) { open.interrupt() }
 }
 
+pub fn interrupt_from_stage() {
+  if not settle.running { interrupt() }
+}
+
 pub fn choose(answer: Answer) {
   if @is_taking_answers and edit @current is some(open) { open.choose(answer) }
 }
@@ -90,4 +98,13 @@ pub fn ask_for_word() {
 
 pub fn pause() { @is_paused = @is_in_session }
 
-pub fn resume() { @is_paused = false }
+pub fn resume() {
+  @is_paused = false
+  settle()
+}
+
+action settle() {
+  restart if running
+
+  await sleep(settling_time)
+}

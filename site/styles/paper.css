@@ -124,6 +124,8 @@
   .minutes li:has(.miss) .line { grid-row: auto }
 }
 
+/* In the middle of a very high window, Carry on would lie over the hearing's buttons. */
+dialog.paper { bottom: max(0px, 100dvh - 60rem) }
 dialog.paper :is(dt, dd, kbd) { color: var(--ink) }
 
 .honors li { display: flex; gap: 0.5rem; color: var(--faded-ink) }

@@ -28,8 +28,12 @@ pub fn run(control: Control) {
 }
 
 // A press counts as it goes down, since the next word may be out by the time it comes up.
-pub fn press(event: PointerEvent) {
+fn press(event: PointerEvent) {
   if event.button == 0 { game.interrupt() }
+}
+
+pub fn press_stage(event: PointerEvent) {
+  if event.button == 0 { game.interrupt_from_stage() }
 }
 
 pub view Controls(hearing: Hearing) {
@@ -69,13 +73,14 @@ view SpeechButtons(is_ready: Bool) {
   }
 }
 
+// The buttons come first, which keeps Carry on above Interrupt and the answers in any window.
 pub view Recess() {
   <dialog.Dialog class="paper" aria-label="Recess" on.close={game.resume()}>
     <h2>"The court is in recess"</h2>
-    <shortcuts.Sheet commands={commands}/>
     <div class="buttons">
       <button class="primary" autofocus on.click={game.resume()}>"Carry on"</button>
       <button on.click={game.show_playbill(game.quarrel)}>"Drop the dispute"</button>
     </div>
+    <shortcuts.Sheet commands={commands}/>
   </dialog.Dialog>
 }

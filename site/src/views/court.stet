@@ -7,7 +7,7 @@ import ../rules/transcript { Line }
 import ../stage/puppet { Pose }
 import ../stage/theatre { Scene, Theatre }
 import ./captions { Swallowed, Words }
-import ./controls { Controls, press }
+import ./controls { Controls, press_stage }
 import ./ruling { Ruling }
 import ./slate { Slate }
 
@@ -15,7 +15,7 @@ pub view Court(hearing: Hearing) {
   record = hearing.dispute.record(hearing.transcript)
 
   <main class="court" class.appeal={hearing.dispute.round() is :appeal}>
-    <Theatre quarrel={game.quarrel} scene={scene_of(hearing, record)} on.pointerdown={press(event)}>
+    <Theatre quarrel={game.quarrel} scene={scene_of(hearing, record)} on.pointerdown={press_stage(event)}>
       <RivalCaption hearing={hearing} record={record}/>
       <PlayerCaption hearing={hearing}/>
     </Theatre>
