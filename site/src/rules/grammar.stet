@@ -47,7 +47,7 @@ fn longest_opening(phrasebook: [Clause], words: [Text]) -> Clause? {
   phrasebook.filter(clause => opens(clause, words)).max_by(clause => clause.words.size)
 }
 
-fn opens(clause: Clause, words: [Text]) -> Bool {
+pub fn opens(clause: Clause, words: [Text]) -> Bool {
   0 < clause.words.size <= words.size and words[..clause.words.size] == clause.words
 }
 

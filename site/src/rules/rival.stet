@@ -7,6 +7,7 @@ import ./disputes { Dispute, Move }
 import ./judge { Record }
 import ./prefaces
 import ./recipes { Recipe, pick, retraction }
+import ./repeats { heard_in }
 import ./transcript { Line, dice, rival_turns }
 
 pub const hottest_temper = 4
@@ -18,10 +19,11 @@ pub fn next_speech(dispute: Dispute, transcript: [Line]) -> List<Text> {
   proved require dispute.outcome(transcript) is none
   claim never panics
 
-  // The words are a fitting preface, and then one clause from each slot of a fitting recipe.
+  // The words are a fitting preface, and then one clause from each slot of a fitting recipe, which
+  // doesn't come ahead of one that's unheard.
   claim any preface: Clause {
     is_fitting_preface(preface, dispute, transcript) and any recipe: Recipe {
-      is_fitting_recipe(recipe, dispute, transcript) and any body: List<Clause> {
+      is_fitting_recipe(recipe, dispute, transcript) and waits_its_turn(recipe, dispute, transcript) and any body: List<Clause> {
         recipe.can_build(body) and result == preface.words + words_of(body)
       }
     }
@@ -93,6 +95,14 @@ spec fn is_fitting_recipe(recipe: Recipe, dispute: Dispute, transcript: [Line]) 
     :digress => dispute.digressions.has(recipe)
     :bluster => dispute.blusters.has(recipe)
     :accuse => dispute.accusations.has(recipe)
+  }
+}
+
+// A speech is heard again only once all those that would fit have been heard.
+spec fn waits_its_turn(recipe: Recipe, dispute: Dispute, transcript: [Line]) -> Bool {
+  heard = heard_in(dispute, transcript)
+  not heard.has(recipe) or every other: Recipe {
+    if is_fitting_recipe(other, dispute, transcript) { heard.has(other) }
   }
 }
 

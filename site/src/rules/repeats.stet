@@ -1,0 +1,42 @@
+// Which of the rival's speeches have been heard, going only by the transcript. Speeches that differ
+// only in their flourishes and twists count as one, so each is a recipe.
+import ./clauses { Clause }
+import ./disputes { Dispute }
+import ./grammar { opens }
+import ./recipes { Recipe }
+import ./transcript { Line }
+
+// A speech has been heard once enough of it was spoken to tell it from all the rival's others.
+pub fn heard_in(dispute: Dispute, transcript: [Line]) -> List<Recipe> {
+  claim every recipe: Recipe {
+    result.has(recipe) == any line in transcript {
+      said = after_preface(dispute.phrasebook(), line.words)
+      line.speaker == :rival
+        and dispute.recipes().has(recipe)
+        and every other in dispute.recipes() { could_be(other, said) == (other == recipe) }
+    }
+  }
+
+  (phrasebook, recipes) = (dispute.phrasebook(), dispute.recipes())
+  transcript
+    .filter(line => line.speaker == :rival)
+    .filter_map(line => only_match(recipes, after_preface(phrasebook, line.words)))
+}
+
+fn only_match(recipes: [Recipe], said: [Text]) -> Recipe? {
+  found = try recipes.first_where(recipe => could_be(recipe, said))
+  if recipes.all(other => other == found or not could_be(other, said)) { found } else { none }
+}
+
+// Whether the words agree with the recipe's main clause, as far as they both go.
+fn could_be(recipe: Recipe, said: [Text]) -> Bool {
+  recipe.slots[0].any(clause => {
+    shared = min(said.size, clause.words.size)
+    said[..shared] == clause.words[..shared]
+  })
+}
+
+fn after_preface(phrasebook: [Clause], words: [Text]) -> [Text] {
+  preface = phrasebook.first_where(it => it.role is :preface and opens(it, words)) else return words
+  words[preface.words.size..]
+}
