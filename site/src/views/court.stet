@@ -15,7 +15,11 @@ pub view Court(hearing: Hearing) {
   record = hearing.dispute.record(hearing.transcript)
 
   <main class="court" class.appeal={hearing.dispute.round() is :appeal}>
-    <Theatre quarrel={game.quarrel} scene={scene_of(hearing, record)} on.pointerdown={press_stage(event)}>
+    <Theatre
+      quarrel={game.quarrel}
+      scene={scene_of(hearing, record)}
+      on.pointerdown={press_stage(event)}
+    >
       <RivalCaption hearing={hearing} record={record}/>
       <PlayerCaption hearing={hearing}/>
     </Theatre>
