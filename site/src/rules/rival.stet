@@ -2,7 +2,7 @@
 // seeded from its words.
 import random { Rng }
 import ./answers { answer_in, demand_just_conceded }
-import ./clauses { Clause, Point, join_words, words_of }
+import ./clauses { Clause, Point, words_of }
 import ./disputes { Dispute, Move }
 import ./judge { Record }
 import ./prefaces
@@ -23,28 +23,55 @@ pub fn next_speech(dispute: Dispute, transcript: [Line]) -> List<Text> {
   // doesn't come ahead of one that's unheard.
   claim any preface: Clause {
     is_fitting_preface(preface, dispute, transcript) and any recipe: Recipe {
-      is_fitting_recipe(recipe, dispute, transcript) and waits_its_turn(recipe, dispute, transcript) and any body: List<Clause> {
-        recipe.can_build(body) and result == preface.words + words_of(body)
-      }
+      is_fitting_recipe(recipe, dispute, transcript)
+        and waits_its_turn(recipe, dispute, transcript)
+        and any body: List<Clause> {
+          recipe.can_build(body) and result == preface.words + words_of(body)
+        }
     }
   }
 
   var rng = dice(transcript)
-  record = dispute.record(transcript)
-  move = next_move(dispute, transcript)
-  aim = choose_aim(move, at_issue(move, dispute, transcript), record, edit rng)
-  recipes = recipes_for(dispute, aim)
-  recipe = pick(freshest(recipes, transcript), edit rng)
-  preface = pick(reactions(transcript, record), edit rng)
+  recipe = choose_recipe(dispute, transcript, edit rng)
+  preface = pick(reactions(transcript, dispute.record(transcript)), edit rng)
   body = recipe.build(edit rng)
 
   // These are the preface, the recipe and the body that the claim says there are.
   prove is_fitting_preface(preface, dispute, transcript)
-  prove every candidate in recipes { is_fitting_recipe(candidate, dispute, transcript) }
-  prove recipes.has(recipe)
   prove is_fitting_recipe(recipe, dispute, transcript)
   prove recipe.can_build(body)
   preface.words + body.flat_map(clause => clause.words)
+}
+
+fn choose_recipe(dispute: Dispute, transcript: [Line], edit rng: Rng) -> Recipe {
+  proved require dispute.outcome(transcript) is none
+  claim is_fitting_recipe(result, dispute, transcript)
+  claim waits_its_turn(result, dispute, transcript)
+  claim never panics
+
+  (record, heard) = (dispute.record(transcript), heard_in(dispute, transcript))
+  move = next_move(dispute, transcript)
+  aim = choose_aim(move, at_issue(move, dispute, transcript), dispute, record, heard, edit rng)
+  recipes = recipes_for(dispute, aim)
+  prove not recipes.is_empty() by { cases aim }
+  prove every candidate in recipes { is_fitting_recipe(candidate, dispute, transcript) } by {
+    cases aim
+  }
+
+  // The first speech is only ever about the prize, but nothing has been heard by then.
+  prove if rival_turns(transcript) == 0 {
+    every recipe: Recipe { not heard.has(recipe) }
+  }
+
+  prove if rival_turns(transcript) > 0 and are_all_heard(recipes, heard) {
+    every other: Recipe {
+      if is_fitting_recipe(other, dispute, transcript) { heard.has(other) }
+    }
+  } by {
+    cases aim
+  }
+
+  pick(freshest(recipes, recipe => not heard.has(recipe)), edit rng)
 }
 
 // However the script and the transcript go, the rival never unsays what doesn't stand.
@@ -144,7 +171,14 @@ fn at_issue(move: Move, dispute: Dispute, transcript: [Line]) -> List<Point> {
   dispute.demands
 }
 
-fn choose_aim(move: Move, demands: [Point], record: Record, edit rng: Rng) -> Aim {
+fn choose_aim(
+  move: Move,
+  demands: [Point],
+  dispute: Dispute,
+  record: Record,
+  heard: [Recipe],
+  edit rng: Rng,
+) -> Aim {
   // The rival never takes back what wasn't said, or wastes an argument on what's been conceded.
   claim if result is :retract(point) { record.holds(point) }
   claim if result is :argue(point) { demands.has(point) and not record.holds(point) }
@@ -159,10 +193,28 @@ fn choose_aim(move: Move, demands: [Point], record: Record, edit rng: Rng) -> Ai
     :accuse => move is :accuse
   }
 
+  // A demand whose speeches have all been heard is chosen only if that's so of the others too.
+  claim if are_all_heard(recipes_for(dispute, result), heard) {
+    every point in demands {
+      match result {
+        :retract(_) if record.holds(point) =>
+          are_all_heard(recipes_for(dispute, :retract(point)), heard)
+        :argue(_) if not record.holds(point) =>
+          are_all_heard(recipes_for(dispute, :argue(point)), heard)
+        else => true
+      }
+    }
+  }
+
   conceded = demands.filter(point => record.holds(point))
   match move {
-    :retract if not conceded.is_empty() => :retract(pick(conceded, edit rng))
-    :retract | :argue => :argue(pick(demands.filter(point => not record.holds(point)), edit rng))
+    :retract if not conceded.is_empty() =>
+      :retract(pick(freshest(conceded, point => not heard.has(retraction(point))), edit rng))
+    :retract | :argue => {
+      open = demands.filter(point => not record.holds(point))
+      fresh = freshest(open, point => not are_all_heard(recipes_for(dispute, :argue(point)), heard))
+      :argue(pick(fresh, edit rng))
+    }
     :digress => :digress
     :bluster => :bluster
     :accuse => :accuse
@@ -179,14 +231,18 @@ fn recipes_for(dispute: Dispute, aim: Aim) -> List<Recipe> {
   }
 }
 
-// Leaves out the recipes whose main clause has been heard already, unless that's all of them.
-fn freshest(recipes: [Recipe], transcript: [Line]) -> List<Recipe> {
-  claim result.is_empty() == recipes.is_empty() and every recipe in result { recipes.has(recipe) }
+// Leaves out the choices that aren't fresh, unless that's all of them.
+fn freshest<T: Equal + Copy>(choices: [T], is_fresh: fn(T) -> Bool) -> List<T> {
+  claim result.is_empty() == choices.is_empty()
+  claim every choice in result {
+    choices.has(choice) and (is_fresh(choice) or not choices.any(is_fresh))
+  }
 
-  heard = transcript.map(line => line.text()).join("\n")
-  fresh = recipes.filter(recipe => not heard.contains(join_words(recipe.slots[0][0].words)))
-  if fresh.is_empty() { recipes } else { fresh }
+  fresh = choices.filter(is_fresh)
+  if fresh.is_empty() { choices } else { fresh }
 }
+
+fn are_all_heard(recipes: [Recipe], heard: [Recipe]) -> Bool { recipes.all(it => heard.has(it)) }
 
 fn reactions(transcript: [Line], record: Record) -> List<Clause> {
   last = transcript.find_last_where(line => line.speaker == :rival) else return prefaces.to_begin

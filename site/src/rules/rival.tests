@@ -1,5 +1,5 @@
 import ../disputes/goat
-import ./clauses { split_words }
+import ./clauses { join_words, split_words }
 
 fn cut(text: Str) -> Line {
   Line { speaker: :rival, words: split_words(text), is_cut_off: true }

@@ -5,7 +5,7 @@ import ../appealing {
   let_finish,
 }
 import ../disputes/rulings { split_reaction }
-import ../playing { caption }
+import ../playing { caption, is_rival_speaking, wait_until }
 import ../rules/answers { Answer }
 import ../rules/hearing { Hearing }
 import ../steering { ask_until, steer_from, understudy }
@@ -178,4 +178,22 @@ test "the heron quotes a keepsake once, word for word, and the judge still cites
     == [if is_promised_again { last_line } else { "{promise}—" }]
   tab.click("Copy")
   expect (tab.copied() else "").contains("\nMadam Vetch: {promise}—\nWidow Wimble: {quotation}\n")
+}
+
+test "four digressions that are each stopped at their third word are all different" {
+  tab = begin_appeal(:goat)
+  _ = cut_short(tab)
+  var lines = List<Text>()
+  for _ in 0..4 {
+    choose(tab, :flatter)
+    wait_until(() => is_rival_speaking(tab))
+    while split_reaction(caption(tab)) is ("", _)
+        or split_reaction(caption(tab)).1.words().list().size < 3 {
+      tab.press("n")
+    }
+
+    lines.push(split_reaction(cut_short(tab)).1)
+  }
+
+  expect lines.sorted() == ["At your birthday—", "I am a—", "I am truly—", "You have lovely—"]
 }
