@@ -31,7 +31,7 @@ fn rehearse(
 ) -> (List<Step>, Hearing) {
   phrasebook = start.dispute.phrasebook()
   var rng = random.new(1)
-  for _ in 0..20_000 {
+  for attempt in 0..20_000 {
     var hearing = copy start, steps = List<Step>()
     loop {
       while hearing.speaker == :player and hearing.outcome is none { hearing.advance() }
@@ -42,6 +42,16 @@ fn rehearse(
       // Cuts at random seldom land on a concession, so half of them aim for one.
       var count = 1 + rng.below(speech.size)
       if rng.below(2) == 0 { count = first_concession(phrasebook, speech) else count }
+
+      // An argument seldom comes again once it's been heard, so every other rehearsal stops them
+      // all in their opening exclamations.
+      if attempt % 2 == 1
+          and first_concession(phrasebook, speech) is some(cut)
+          and understand(phrasebook, speech[..cut]) is some(:concedes(point))
+          and start.dispute.demands.has(point) {
+        count = 1 + rng.below(3)
+      }
+
       for _ in 0..count { hearing.advance() }
       hearing.interrupt()
       answer = if hearing.is_waiting {
