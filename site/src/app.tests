@@ -1,6 +1,8 @@
 import test_tabs { css, wait }
-import ./playing { begin_hearing, caption, is_rival_speaking, wait_for, wait_until }
-import ./steering { ask_until, steer_to }
+import ./helpers/playing { ask_until, wait_for, wait_until }
+import ./helpers/reading { caption, is_rival_speaking }
+import ./helpers/starting { begin_hearing }
+import ./helpers/steering { steer_to }
 
 with test_tabs
 

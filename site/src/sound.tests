@@ -1,8 +1,8 @@
 // These listen to the page, through an instrument that makes no noise.
 import test_tabs { BrowserTab, css, open_tab, wait }
 import ./disputes/rulings { AnswerKey }
-import ./playing { caption, is_over, is_rival_speaking, wait_until }
-import ./steering { ask_until }
+import ./helpers/playing { ask_until, wait_until }
+import ./helpers/reading { caption, is_over, is_rival_speaking }
 
 type Mime {}
 

@@ -1,14 +1,14 @@
 // Appeals, played in the page from their first speech to their verdict.
 import test_tabs { BrowserTab, css, wait }
-import ../appealing {
-  begin_appeal, button_for, catch_speech, choose, cut_short, decree, heron_says, is_waiting,
-  let_finish,
-}
 import ../disputes/rulings { split_reaction }
-import ../playing { caption, is_rival_speaking, wait_until }
+import ../helpers/playing {
+  ask_until, catch_speech, choose, cut_short, decree, let_finish, wait_until,
+}
+import ../helpers/reading { button_for, caption, heron_says, is_rival_speaking, is_waiting }
+import ../helpers/starting { begin_appeal }
+import ../helpers/steering { steer_from, understudy }
 import ../rules/answers { Answer }
 import ../rules/hearing { Hearing }
-import ../steering { ask_until, steer_from, understudy }
 
 with test_tabs
 

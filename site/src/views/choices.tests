@@ -1,8 +1,7 @@
 import test_tabs { BrowserTab, css, wait }
-import ../appealing {
-  begin_appeal, button_for, catch_speech, choose, cut_short, heron_says, is_waiting, let_finish,
-}
-import ../playing { begin_hearing, is_rival_speaking, wait_until }
+import ../helpers/playing { catch_speech, choose, cut_short, let_finish, wait_until }
+import ../helpers/reading { button_for, heron_says, is_rival_speaking, is_waiting }
+import ../helpers/starting { begin_appeal, begin_hearing }
 
 with test_tabs
 

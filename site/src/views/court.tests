@@ -1,13 +1,14 @@
 // Whole hearings are played in the page, and all that it shows is compared with the clerk's notes.
 // These also run the rules as JavaScript, which the proofs and the plain tests don't.
 import test_tabs { BrowserTab, css, wait }
-import ../appealing { begin_appeal, button_for, is_waiting }
 import ../clerk { Clerk, Entry, NearMiss }
 import ../disputes/quarrels { Quarrel }
 import ../disputes/rulings { split_reaction }
-import ../playing {
-  begin_quarrel, caption, is_over, is_prize_with_heron, is_rival_speaking, wait_until,
+import ../helpers/playing { wait_until }
+import ../helpers/reading {
+  button_for, caption, is_over, is_prize_with_heron, is_rival_speaking, is_waiting,
 }
+import ../helpers/starting { begin_appeal, begin_quarrel }
 import ../rules/answers { Answer }
 import ../rules/clauses { Point }
 import ../rules/disputes { Round }

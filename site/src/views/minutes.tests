@@ -1,45 +1,13 @@
 // Misses, from the cut on the cloth to the line in the verdict's transcript.
 import test_tabs { BrowserTab, css }
-import ../appealing {
-  begin_appeal, catch_speech, choose, cut_short, heron_says, is_waiting, let_finish,
-}
 import ../disputes/quarrels { Quarrel }
-import ../disputes/rulings { split_reaction }
-import ../playing { begin_quarrel, caption, is_over, is_rival_speaking, wait_until }
+import ../helpers/playing { catch_speech, choose, hurry_to_verdict, let_finish }
+import ../helpers/reading { heron_says }
+import ../helpers/starting { begin_appeal, begin_quarrel }
+import ../helpers/steering { play_line }
 import ../rules/disputes { Round }
-import ../steering { ask_until, steer_from, understudy }
 
 with test_tabs
-
-// Plays an untimed hearing out, cutting each speech at its first word.
-pub fn hurry_to_verdict(tab: BrowserTab) {
-  loop {
-    wait_until(() => is_rival_speaking(tab) or is_waiting(tab) or is_over(tab))
-    if is_over(tab) { return }
-    if is_waiting(tab) { choose(tab, :prod) } else { tab.press("space") }
-  }
-}
-
-// Takes a hearing that has just begun to its verdict, by way of this line, which `rest` would have
-// finished. Returns the selector of the line's row in the transcript.
-pub fn play_line(tab: BrowserTab, quarrel: Quarrel, round: Round, line: Str, rest: Str) -> Text {
-  said = line.strip_suffix("—") else line.strip_suffix("!") else never
-  reached = steer_from(
-    tab,
-    understudy(tab, quarrel, round),
-    [:prod, :flatter],
-    (_, speech) => split_reaction(speech).1 == "{said}{rest}",
-  )
-  ask_until(tab, said)
-  tab.press(if rest.is_empty() { "n" } else { "space" })
-  shown = caption(tab)
-  expect split_reaction(shown.strip_suffix("!") else shown).1 == (line.strip_suffix("!") else line)
-
-  hurry_to_verdict(tab)
-  row = ".minutes li:nth-child({reached.transcript.size + 1})"
-  expect tab.texts(css("{row} .line")) == [shown]
-  row
-}
 
 // A row's ruling, and then any underlined words and any note.
 fn marks_on(tab: BrowserTab, row: Str) -> List<Text> {

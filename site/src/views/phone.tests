@@ -1,17 +1,19 @@
 // A hearing on a phone, which is measured in Chromium.
 import test_tabs { BoundingBox, BrowserTab, css, open_blank_tab, wait }
-import ../appealing {
-  a_star_for_each, button_for, catch_speech, choose, cut_short, heron_says, is_waiting, visit_with,
-}
 import ../clerk { Clerk }
 import ../disputes/quarrels { Quarrel }
 import ../disputes/rulings { AnswerKey, split_reaction }
-import ../playing { caption, is_over, is_rival_speaking, wait_until }
+import ../helpers/playing {
+  ask_until, catch_speech, choose, cut_short, hurry_to_verdict, wait_until,
+}
+import ../helpers/reading {
+  button_for, caption, heron_says, is_over, is_rival_speaking, is_waiting,
+}
+import ../helpers/starting { a_star_for_each, visit_with }
+import ../helpers/steering { play_line, steer_from, understudy }
 import ../rules/answers { Answer }
 import ../rules/clauses { join_words }
 import ../rules/disputes { Round }
-import ../steering { ask_until, steer_from, understudy }
-import ./minutes { hurry_to_verdict, play_line }
 
 with test_tabs
 

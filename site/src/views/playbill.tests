@@ -1,8 +1,8 @@
 // Each quarrel on the playbill is played through in the page, with the trick that it teaches.
 import test_tabs { css, open_blank_tab, open_tab }
-import ../appealing { visit_with }
 import ../disputes/quarrels { Quarrel }
-import ../playing { begin_quarrel, play, wait_for }
+import ../helpers/playing { play, wait_for }
+import ../helpers/starting { begin_quarrel, visit_with }
 
 with test_tabs
 

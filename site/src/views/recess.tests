@@ -1,7 +1,8 @@
 // Going back to a hearing after a pause.
 import test_tabs { BrowserTab, css, wait }
-import ../appealing { begin_appeal, cut_short }
-import ../playing { begin_hearing, caption, is_rival_speaking, wait_for, wait_until }
+import ../helpers/playing { cut_short, wait_for, wait_until }
+import ../helpers/reading { caption, is_rival_speaking }
+import ../helpers/starting { begin_appeal, begin_hearing }
 import ../rules/pacing { Pace }
 
 with test_tabs

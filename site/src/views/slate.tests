@@ -1,5 +1,7 @@
 import test_tabs { BrowserTab, css, wait }
-import ../playing { begin_hearing, begin_quarrel, caption, is_rival_speaking, wait_for, wait_until }
+import ../helpers/playing { wait_for, wait_until }
+import ../helpers/reading { caption, is_rival_speaking }
+import ../helpers/starting { begin_hearing, begin_quarrel }
 
 with test_tabs
 

@@ -1,7 +1,7 @@
 import test_tabs { css, open_tab }
-import ../playing {
-  begin_hearing, caption, goat_cues, is_over, is_prize_with_heron, play, wait_for, wait_until,
-}
+import ../helpers/playing { goat_cues, play, wait_for, wait_until }
+import ../helpers/reading { caption, is_over, is_prize_with_heron }
+import ../helpers/starting { begin_hearing }
 
 with test_tabs
 

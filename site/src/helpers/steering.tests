@@ -1,16 +1,17 @@
 // Steers a hearing in the page to a chosen speech. The rival's words follow from the transcript, so
 // the interruptions that lead there can be found by rehearsing without the page.
 import random
-import test_tabs { BrowserTab }
-import ./appealing { choose, heron_says }
-import ./disputes/quarrels { Quarrel }
-import ./playing { caption, is_rival_speaking, wait_until }
-import ./rules/answers { Answer }
-import ./rules/clauses { Clause, join_words }
-import ./rules/disputes { Round }
-import ./rules/grammar { understand }
-import ./rules/hearing { Hearing }
-import ./rules/rival { next_speech }
+import test_tabs { BrowserTab, css }
+import ../disputes/quarrels { Quarrel }
+import ../disputes/rulings { split_reaction }
+import ../rules/answers { Answer }
+import ../rules/clauses { Clause, join_words }
+import ../rules/disputes { Round }
+import ../rules/grammar { understand }
+import ../rules/hearing { Hearing }
+import ../rules/rival { next_speech }
+import ./playing { ask_until, choose, hurry_to_verdict, wait_until }
+import ./reading { caption, heron_says, is_rival_speaking }
 
 fn first_concession(phrasebook: [Clause], speech: [Text]) -> Int? {
   for count in 1..=speech.size {
@@ -112,10 +113,23 @@ pub fn steer_from(
   reached
 }
 
-// At the untimed pace, asks for words until the rival's latest are these.
-pub fn ask_until(tab: BrowserTab, cue: Str) {
-  while not caption(tab).ends_with(cue) {
-    expect is_rival_speaking(tab)
-    tab.press("n")
-  }
+// Takes a hearing that has just begun to its verdict, by way of this line, which `rest` would have
+// finished. Returns the selector of the line's row in the transcript.
+pub fn play_line(tab: BrowserTab, quarrel: Quarrel, round: Round, line: Str, rest: Str) -> Text {
+  said = line.strip_suffix("—") else line.strip_suffix("!") else never
+  reached = steer_from(
+    tab,
+    understudy(tab, quarrel, round),
+    [:prod, :flatter],
+    (_, speech) => split_reaction(speech).1 == "{said}{rest}",
+  )
+  ask_until(tab, said)
+  tab.press(if rest.is_empty() { "n" } else { "space" })
+  shown = caption(tab)
+  expect split_reaction(shown.strip_suffix("!") else shown).1 == (line.strip_suffix("!") else line)
+
+  hurry_to_verdict(tab)
+  row = ".minutes li:nth-child({reached.transcript.size + 1})"
+  expect tab.texts(css("{row} .line")) == [shown]
+  row
 }
