@@ -1,8 +1,9 @@
 // These listen to the page, through an instrument that makes no noise.
-import test_tabs { BrowserTab, css, open_tab, wait }
+import test_tabs { BrowserTab, css, wait }
 import ./disputes/rulings { AnswerKey }
 import ./helpers/playing { ask_until, wait_until }
 import ./helpers/reading { caption, is_over, is_rival_speaking }
+import ./helpers/starting { begin_hearing }
 
 type Mime {}
 
@@ -31,16 +32,8 @@ fn notes_for(tab: BrowserTab, key: Str) -> List<F64> {
   })
 }
 
-fn begin_aloud(quarrel: Quarrel) -> BrowserTab {
-  tab = open_tab("/")
-  tab.click(css("[role=tab] b", text: quarrel.title))
-  tab.type("Pace", "Untimed")
-  tab.click("Begin the hearing")
-  tab
-}
-
 test "a muted page plays nothing for a word, a cut or a concession, until it's unmuted" {
-  tab = begin_aloud(:goat)
+  tab = begin_hearing(:goat, pace: :untimed, is_muted: false)
   expect not notes_during(() => wait_until(() => is_rival_speaking(tab))).is_empty()
   expect notes_during(() => {
     tab.click("Mute")
@@ -57,7 +50,7 @@ test "a muted page plays nothing for a word, a cut or a concession, until it's u
 }
 
 test "muting in the middle of a fanfare leaves out the rest of its notes" {
-  tab = begin_aloud(:goat)
+  tab = begin_hearing(:goat, pace: :untimed, is_muted: false)
   wait_until(() => is_rival_speaking(tab))
   ask_until(tab, "my goat")
   notes = notes_during(() => {
@@ -71,7 +64,7 @@ test "muting in the middle of a fanfare leaves out the rest of its notes" {
 }
 
 test "a finished refusal has no fanfare, and a concession after it has the rising one" {
-  tab = begin_aloud(:goat)
+  tab = begin_hearing(:goat, pace: :untimed, is_muted: false)
   wait_until(() => is_rival_speaking(tab))
   ask_until(tab, "my goat")
   var notes = List<F64>()
@@ -86,7 +79,7 @@ test "a finished refusal has no fanfare, and a concession after it has the risin
 
 test "each word has one note, and each line ends on the fanfare of its own ruling" {
   set_time_limit(120s)
-  tab = begin_aloud(:bell)
+  tab = begin_hearing(:bell, pace: :untimed, is_muted: false)
   key = AnswerKey(:bell)
   var rulings = Set<Text>()
   loop {

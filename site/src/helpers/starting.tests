@@ -1,9 +1,20 @@
 // Opens the page, and begins a hearing in it.
-import test_tabs { BrowserTab, css, open_blank_tab, open_tab }
+import test_tabs { BrowserTab, css, open_blank_tab }
 import ../disputes/quarrels { Quarrel }
+import ../rules/disputes { Round }
+import ../rules/pacing { Pace }
 
-pub const a_star_for_each =
-  `{"pace":"untimed","is_muted":true,"stars":{"goat":1,"teapot":1,"bell":1,"moon":1}}`
+pub data Screen { width: Int, height: Int }
+
+pub const a_star_for_each = `{"stars":{"goat":1,"teapot":1,"bell":1,"moon":1}}`
+
+// Returns a tab with a touch screen, and no page yet.
+pub fn open_phone(screen: Screen) -> BrowserTab {
+  tab = open_blank_tab()
+  tab.add_touch_screen()
+  tab.resize(screen.width, screen.height)
+  tab
+}
 
 pub fn visit_with(tab: BrowserTab, saved: Str) {
   tab.visit("/")
@@ -11,20 +22,24 @@ pub fn visit_with(tab: BrowserTab, saved: Str) {
   tab.reload()
 }
 
-pub fn begin_hearing() -> BrowserTab { begin_quarrel("The Goat in the Cabbages") }
+// Most tests are muted, since sound needs a real browser, where a whole hearing is slow to play.
+pub fn begin_hearing(
+  quarrel: Quarrel = :goat,
+  round: Round = :first,
+  pace: Pace = :lively,
+  is_muted: Bool = true,
+  phone: Screen? = none,
+) -> BrowserTab {
+  tab = if phone is some(screen) { open_phone(screen) } else { open_blank_tab() }
+  if round is :appeal { visit_with(tab, a_star_for_each) } else { tab.visit("/") }
 
-pub fn begin_quarrel(title: Str) -> BrowserTab {
-  tab = open_tab("/")
-  tab.click("Mute")  // Sound needs a real browser, where a whole hearing is slow to play.
-  tab.click(css("[role=tab] b", text: title))
-  tab.click("Begin the hearing")
-  tab
-}
+  var targets: List<Text> = if is_muted { ["Mute"] } else { [] }
+  targets.push(css("[role=tab] b", text: quarrel.title))
+  targets.push(if round is :appeal { "Hear the appeal" } else { "Begin the hearing" })
+  tab.type("Pace", pace.label)
+  for target in targets {
+    if phone is none { tab.click(target) } else { tab.tap(target) }
+  }
 
-pub fn begin_appeal(quarrel: Quarrel) -> BrowserTab {
-  tab = open_blank_tab()
-  visit_with(tab, a_star_for_each)
-  tab.click(css("[role=tab] b", text: quarrel.title))
-  tab.click("Hear the appeal")
   tab
 }

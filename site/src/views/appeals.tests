@@ -5,7 +5,7 @@ import ../helpers/playing {
   ask_until, catch_speech, choose, cut_short, decree, let_finish, wait_until,
 }
 import ../helpers/reading { button_for, caption, heron_says, is_rival_speaking, is_waiting }
-import ../helpers/starting { begin_appeal }
+import ../helpers/starting { begin_hearing }
 import ../helpers/steering { steer_from, understudy }
 import ../rules/answers { Answer }
 import ../rules/hearing { Hearing }
@@ -29,7 +29,7 @@ fn stop_a_retraction(tab: BrowserTab) {
 
 // Two demands stand, and the temper is 4.
 fn at_boiling_point() -> BrowserTab {
-  tab = begin_appeal(:goat)
+  tab = begin_hearing(:goat, :appeal, :untimed)
   _ = catch_speech(tab)
   stop_a_retraction(tab)
   _ = catch_after(tab, :prod)
@@ -39,7 +39,7 @@ fn at_boiling_point() -> BrowserTab {
 }
 
 test "an appeal waits at any pace, and a prod after a concession brings its retraction" {
-  tab = begin_appeal(:goat)
+  tab = begin_hearing(:goat, :appeal, :untimed)
   caught = catch_speech(tab)
   tab.type("Pace", "Furious")
   wait(1m)
@@ -57,7 +57,7 @@ test "an appeal waits at any pace, and a prod after a concession brings its retr
 }
 
 test "flattery after a concession brings an accusation, and the second loses with no wait" {
-  tab = begin_appeal(:goat)
+  tab = begin_hearing(:goat, :appeal, :untimed)
   _ = catch_speech(tab)
   choose(tab, :flatter)
   _ = let_finish(tab)
@@ -114,7 +114,7 @@ test "reading back gets an argument at any temper, and two keepsakes to spare ea
 }
 
 test "reading back after a concession gets an argument too, and spent keepsakes earn no star" {
-  tab = begin_appeal(:goat)
+  tab = begin_hearing(:goat, :appeal, :untimed)
   _ = catch_speech(tab)
   stop_a_retraction(tab)
   for answer in [Answer.flatter, :flatter, :read_back] { _ = catch_after(tab, answer) }
@@ -133,7 +133,7 @@ test "the heron quotes a keepsake once, word for word, and the judge still cites
   set_time_limit(120s)
   promise = "Let me finish! You shall have my pearls when turnips grow"
   quotation = "You said yourself, “You shall have my pearls when turnips grow”."
-  tab = begin_appeal(:teapot)
+  tab = begin_hearing(:teapot, :appeal, :untimed)
   var rehearsal = steer_from(
     tab,
     understudy(tab, :teapot, :appeal),
@@ -181,7 +181,7 @@ test "the heron quotes a keepsake once, word for word, and the judge still cites
 }
 
 test "four digressions that are each stopped at their third word are all different" {
-  tab = begin_appeal(:goat)
+  tab = begin_hearing(:goat, :appeal, :untimed)
   _ = cut_short(tab)
   var lines = List<Text>()
   for _ in 0..4 {

@@ -1,13 +1,13 @@
 import test_tabs { BrowserTab, css, wait }
 import ../helpers/playing { catch_speech, choose, cut_short, let_finish, wait_until }
 import ../helpers/reading { button_for, heron_says, is_rival_speaking, is_waiting }
-import ../helpers/starting { begin_appeal, begin_hearing }
+import ../helpers/starting { begin_hearing }
 
 with test_tabs
 
 // The first speech has just been caught.
 fn at_first_choice() -> BrowserTab {
-  tab = begin_appeal(:goat)
+  tab = begin_hearing(:goat, :appeal, :untimed)
   _ = catch_speech(tab)
   tab
 }

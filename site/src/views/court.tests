@@ -8,7 +8,7 @@ import ../helpers/playing { wait_until }
 import ../helpers/reading {
   button_for, caption, is_over, is_prize_with_heron, is_rival_speaking, is_waiting,
 }
-import ../helpers/starting { begin_appeal, begin_quarrel }
+import ../helpers/starting { begin_hearing }
 import ../rules/answers { Answer }
 import ../rules/clauses { Point }
 import ../rules/disputes { Round }
@@ -195,8 +195,7 @@ fn check_decree(tab: BrowserTab, outcome: Outcome, rival: Str) {
 }
 
 fn play_and_check(quarrel: Quarrel, style: Style, round: Round = :first) -> Clerk {
-  tab = if round is :first { begin_quarrel(quarrel.title) } else { begin_appeal(quarrel) }
-  tab.type("Pace", "Untimed")
+  tab = begin_hearing(quarrel, round, :untimed)
   var clerk = Clerk(quarrel, round), misses = List<NearMiss?>()
   var heron_lines: List<Text> = [hear_heron(tab, clerk)]
   while clerk.outcome() is none {

@@ -3,7 +3,7 @@ import test_tabs { BrowserTab, css }
 import ../disputes/quarrels { Quarrel }
 import ../helpers/playing { catch_speech, choose, hurry_to_verdict, let_finish }
 import ../helpers/reading { heron_says }
-import ../helpers/starting { begin_appeal, begin_quarrel }
+import ../helpers/starting { begin_hearing }
 import ../helpers/steering { play_line }
 import ../rules/disputes { Round }
 
@@ -15,7 +15,7 @@ fn marks_on(tab: BrowserTab, row: Str) -> List<Text> {
 }
 
 fn marks_for(quarrel: Quarrel, line: Str, rest: Str = "", round: Round = :first) -> List<Text> {
-  tab = if round is :first { begin_quarrel(quarrel.title) } else { begin_appeal(quarrel) }
+  tab = begin_hearing(quarrel, round)
   marks_on(tab, play_line(tab, quarrel, round, line, rest))
 }
 
@@ -25,7 +25,7 @@ fn copied_lines(tab: BrowserTab) -> List<Text> {
 }
 
 test "a cut that's a word late is underlined and noted, but not in the copy" {
-  tab = begin_quarrel(Quarrel.goat.title)
+  tab = begin_hearing(:goat)
   row = play_line(tab, :goat, :first, "I will give you my goat when—", " the river runs dry")
   expect marks_on(tab, row) == ["Unfinished", "I will give you my goat", "Missed by 1 word"]
   copied = copied_lines(tab)
@@ -51,7 +51,7 @@ test "a cut that's halfway between two concessions missed the earlier" {
 }
 
 test "an accusation can be a miss, and the judge's reasons cite it with no underline" {
-  tab = begin_quarrel(Quarrel.teapot.title)
+  tab = begin_hearing(:teapot)
   line = "I have always adored your tea, since it is really mine!"
   row = play_line(tab, :teapot, :first, line, "")
   expect marks_on(tab, row) == ["Accusation", "I have always adored your tea", "Missed by 5 words"]
@@ -89,7 +89,7 @@ test "a bluster, a retraction or a plain accusation is no miss, whether cut shor
 }
 
 test "a caught keepsake is no miss, and nor is the heron's reading back of it" {
-  tab = begin_appeal(:goat)
+  tab = begin_hearing(:goat, :appeal, :untimed)
   _ = let_finish(tab)
   choose(tab, :flatter)
   keepsake = catch_speech(tab)

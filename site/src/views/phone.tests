@@ -9,15 +9,13 @@ import ../helpers/playing {
 import ../helpers/reading {
   button_for, caption, heron_says, is_over, is_rival_speaking, is_waiting,
 }
-import ../helpers/starting { a_star_for_each, visit_with }
+import ../helpers/starting { Screen, a_star_for_each, begin_hearing, open_phone, visit_with }
 import ../helpers/steering { play_line, steer_from, understudy }
 import ../rules/answers { Answer }
 import ../rules/clauses { join_words }
 import ../rules/disputes { Round }
 
 with test_tabs
-
-data Screen { width: Int, height: Int }
 
 const phones = [
   Screen { width: 844, height: 390 },
@@ -47,26 +45,9 @@ const tight_windows = [
 
 const every_phone = phones[..] + short_phones + tight_windows
 
-fn begin_on_phone(quarrel: Quarrel, screen: Screen, round: Round = :first) -> BrowserTab {
-  tab = open_blank_tab()
-  tab.add_touch_screen()
-  tab.resize(screen.width, screen.height)
-  if round is :appeal {
-    visit_with(tab, a_star_for_each)
-  } else {
-    tab.visit("/")
-    tab.tap("Mute")
-  }
-
-  tab.tap(css("[role=tab] b", text: quarrel.title))
-  tab.type("Pace", "Untimed")
-  tab.tap(if round is :appeal { "Hear the appeal" } else { "Begin the hearing" })
-  tab
-}
-
 test "Next word and the black marks can be seen on a phone, without a swipe that interrupts" {
   screen = each(Screen { width: 844, height: 390 }, Screen { width: 360, height: 640 })
-  tab = begin_on_phone(:moon, screen)
+  tab = begin_hearing(:moon, :first, :untimed, phone: screen)
   wait_until(() => is_rival_speaking(tab))
   for target in ["Next word", css(".marks .pips")] {
     box = tab.bounding_box(target)
@@ -143,7 +124,7 @@ fn check_fit(tab: BrowserTab, screen: Screen) {
 test "the moon's black marks and unspent keepsakes are in sight on a short phone" {
   set_time_limit(120s)
   (screen, round) = (each(short_phones), each(Round.all))
-  tab = begin_on_phone(:moon, screen, round: round)
+  tab = begin_hearing(:moon, round, :untimed, phone: screen)
   wait_until(() => is_rival_speaking(tab))
   check_fit(tab, screen)
   _ = cut_short(tab)
@@ -174,7 +155,7 @@ fn hear_heron(tab: BrowserTab, screen: Screen) {
 test "a whole hearing is played on a phone by touch, with everything in sight after every word" {
   set_time_limit(5m)
   screen = each(phones[..] + short_phones)
-  tab = begin_on_phone(:moon, screen)
+  tab = begin_hearing(:moon, :first, :untimed, phone: screen)
   key = AnswerKey(:moon)
   buttons = tab.bounding_box(css(".controls"))
   hear_heron(tab, screen)
@@ -197,7 +178,7 @@ test "a whole hearing is played on a phone by touch, with everything in sight af
 test "a whole appeal is played on a phone by touch, with everything in sight after every word" {
   set_time_limit(5m)
   screen = each(phones[..] + short_phones)
-  tab = begin_on_phone(:moon, screen, round: :appeal)
+  tab = begin_hearing(:moon, :appeal, :untimed, phone: screen)
   var clerk = Clerk(:moon, :appeal), given = Set<Answer>()
   expect tab.name_of(css(".oil .pips")) == "11 of 11"
   frames = tab.bounding_boxes(css(".controls, .cloth > svg"))
@@ -229,7 +210,7 @@ test "a whole appeal is played on a phone by touch, with everything in sight aft
 
 test "a second tap where Interrupt was chooses nothing, and nor does a tap on the stage" {
   set_time_limit(120s)
-  tab = begin_on_phone(:moon, each(phones), round: :appeal)
+  tab = begin_hearing(:moon, :appeal, :untimed, phone: each(phones))
   wait_until(() => is_rival_speaking(tab))
   width = tab.bounding_box("Interrupt!").width
   tab.tap("Interrupt!")
@@ -267,7 +248,7 @@ test "a dispute's longest speech fits each phone, with its ruling and the heron'
   (quarrel, round) = each(Quarrel.all.map(it => (it, Round.first)) + [(Quarrel.bell, Round.appeal)])
   is_cut = each(false, true)
   key = AnswerKey(quarrel)
-  tab = begin_on_phone(quarrel, phones[0], round: round)
+  tab = begin_hearing(quarrel, round, :untimed, phone: phones[0])
 
   // The heron's whole answer shows only if the hearing goes on, so the lamp can't be on its last
   // drop.
@@ -306,7 +287,7 @@ test "a dispute's longest quotation fits each phone, in the room that's kept for
       .max_by(it => it.size)
     else never
 
-  tab = begin_on_phone(quarrel, phones[0], round: :appeal)
+  tab = begin_hearing(quarrel, :appeal, :untimed, phone: phones[0])
   _ = steer_from(
     tab,
     understudy(tab, quarrel, :appeal),
@@ -333,7 +314,7 @@ test "a dispute's longest quotation fits each phone, in the room that's kept for
 }
 
 test "the pace's name has as much room on a phone as in a large window" {
-  tab = begin_on_phone(:moon, Screen { width: 1600, height: 900 })
+  tab = begin_hearing(:moon, :first, :untimed, phone: Screen { width: 1600, height: 900 })
   whole_width = tab.bounding_box("Pace").width
   for screen in every_phone {
     tab.resize(screen.width, screen.height)
@@ -348,7 +329,7 @@ const heights = [304, 340, 367, 368, 440, 511, 512, 560, 600, 640, 703, 704, 800
 test "the oil and the black marks are in sight in any window, however full the slate is" {
   set_time_limit(5m)
   quarrel = each(Quarrel.all)
-  tab = begin_on_phone(quarrel, phones[0], round: :appeal)
+  tab = begin_hearing(quarrel, :appeal, :untimed, phone: phones[0])
   _ = cut_short(tab)
   for _ in 0..4 {
     choose(tab, :flatter)
@@ -385,9 +366,7 @@ fn check_begin(tab: BrowserTab, screen: Screen) {
 test "each dispute's playbill opens with Begin in sight, though its tab had to be scrolled to" {
   set_time_limit(120s)
   screen = each(phones)
-  tab = open_blank_tab()
-  tab.add_touch_screen()
-  tab.resize(screen.width, screen.height)
+  tab = open_phone(screen)
   visit_with(tab, each(a_star_for_each, "\{}"))
   check_begin(tab, screen)
   for quarrel in Quarrel.all.reversed() {
@@ -400,7 +379,7 @@ test "each dispute's playbill opens with Begin in sight, though its tab had to b
 test "the playbill opens with Begin in sight after a verdict that was scrolled" {
   set_time_limit(120s)
   screen = each(phones)
-  tab = begin_on_phone(:goat, screen)
+  tab = begin_hearing(:goat, :first, :untimed, phone: screen)
   hurry_to_verdict(tab)
   tab.scroll_by(css(".decree"), 0.0, 300.0)
   tab.tap("All disputes")
@@ -410,7 +389,7 @@ test "the playbill opens with Begin in sight after a verdict that was scrolled" 
 test "a verdict's underlines and notes fit each screen, with each note under its ruling" {
   set_time_limit(5m)
   line = each("when fish wear boots!", "when the river runs dry!")
-  tab = begin_on_phone(:goat, phones[0])
+  tab = begin_hearing(:goat, :first, :untimed, phone: phones[0])
   row = play_line(tab, :goat, :first, "You shall have my goat {line}", "")
   for screen in phones[..] + [Screen { width: 1280, height: 600 }] {
     tab.resize(screen.width, screen.height)

@@ -2,7 +2,7 @@
 import test_tabs { css, open_blank_tab, open_tab }
 import ../disputes/quarrels { Quarrel }
 import ../helpers/playing { play, wait_for }
-import ../helpers/starting { begin_quarrel, visit_with }
+import ../helpers/starting { begin_hearing, visit_with }
 
 with test_tabs
 
@@ -48,14 +48,14 @@ const teapot_cues: List<Str> = [
 ]
 
 test "accusations that are cut short leave no mark" {
-  tab = begin_quarrel("The Borrowed Teapot")
+  tab = begin_hearing(:teapot)
   _ = play(tab, teapot_cues + ["bonnet was", "pond was", "swapped our", "pocketed my", "a genius"])
   expect tab.texts(css(".decree")) == ["The judge finds for you!"]
   expect not tab.is_visible("You stand accused.")
 }
 
 test "two finished accusations lose the dispute" {
-  tab = begin_quarrel("The Borrowed Teapot")
+  tab = begin_hearing(:teapot)
   seen = play(tab, teapot_cues + ["are a"])
   expect seen.size == 6
   expect tab.texts(css(".decree")) == ["The judge finds for Madam Vetch."]
@@ -70,13 +70,13 @@ const bell_cues: List<Str> = [
 ]
 
 test "a retraction that's cut short takes nothing back" {
-  tab = begin_quarrel("The Midnight Bell")
+  tab = begin_hearing(:bell)
   expect play(tab, bell_cues + ["hereby", "was a", "were a"]).size == 9
   expect tab.texts(css(".decree")) == ["The judge finds for you!"]
 }
 
 test "a finished retraction sends the prize back, and the verdict says so" {
-  tab = begin_quarrel("The Midnight Bell")
+  tab = begin_hearing(:bell)
   wait_for(tab, bell_cues)
   tab.press("space")
   expect tab.count(css(".prize.won")) == 1
@@ -87,7 +87,7 @@ test "a finished retraction sends the prize back, and the verdict says so" {
 }
 
 test "a refusal can turn into a promise if the rival is left to go on" {
-  tab = begin_quarrel("The Missing Moon")
+  tab = begin_hearing(:moon)
   if each(true, false) {
     wait_for(tab, ["return the moon", "you nothing"])
     tab.press("space")

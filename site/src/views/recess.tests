@@ -2,7 +2,7 @@
 import test_tabs { BrowserTab, css, wait }
 import ../helpers/playing { cut_short, wait_for, wait_until }
 import ../helpers/reading { caption, is_rival_speaking }
-import ../helpers/starting { begin_appeal, begin_hearing }
+import ../helpers/starting { begin_hearing }
 import ../rules/pacing { Pace }
 
 with test_tabs
@@ -116,7 +116,7 @@ test "a double press outside the recess costs no speech" {
 // Interrupt and the answers work at once, so a second press mustn't be able to land on them.
 test "Carry on never lies over a control, in any window" {
   set_time_limit(120s)
-  tab = begin_appeal(:goat)
+  tab = begin_hearing(:goat, :appeal, :untimed)
   wait_until(() => is_rival_speaking(tab))
   if each(false, true) { _ = cut_short(tab) }
   tab.press("p")

@@ -1,7 +1,7 @@
 import test_tabs { BrowserTab, css, wait }
 import ../helpers/playing { wait_for, wait_until }
 import ../helpers/reading { caption, is_rival_speaking }
-import ../helpers/starting { begin_hearing, begin_quarrel }
+import ../helpers/starting { begin_hearing }
 
 with test_tabs
 
@@ -38,7 +38,7 @@ test "each speech burns oil, and only an interruption heats the rival" {
 }
 
 test "a finished accusation shows as a black mark" {
-  tab = begin_quarrel("The Borrowed Teapot")
+  tab = begin_hearing(:teapot)
   wait_for(tab, ["was you", "was yours", "our pies", "my thimble"])
   expect tab.attribute(css(".marks .pips"), "aria-label") == "0 of 2"
   tab.press("space")
