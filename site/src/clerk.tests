@@ -1,7 +1,7 @@
 // A plain model of the judge, for tests to compare the game with. The clerk reads the rival's lines
 // as they're printed, looks them up in the answer key, and calls none of the game's rules.
 import ./disputes/quarrels { Quarrel }
-import ./disputes/rulings { AnswerKey, split_reaction }
+import ./disputes/rulings { AnswerKey, split_reaction, without_ending }
 import ./rules/answers { Answer }
 import ./rules/clauses { Meaning, Point }
 import ./rules/disputes { Move, Round }
@@ -41,8 +41,7 @@ pub fn Clerk.new(quarrel: Quarrel, round: Round = :first) -> Clerk {
 
 pub fn Clerk.note(edit self, text: Str) {
   is_cut_off = text.ends_with("—")
-  words = text.strip_suffix(if is_cut_off { "—" } else { "!" }) else panic("a line has no ending")
-  ruling = @key.ruling_on(words)
+  ruling = @key.ruling_on(without_ending(text))
   if ruling is some(:concedes(point) | :retracts(point)) { @standing.retain(it => it != point) }
   if ruling is some(:concedes(point)) { @standing.push(point) }
   @entries.push(Entry { number: 2 * @entries.size + 2, text, ruling })
@@ -56,7 +55,7 @@ pub data NearMiss { underlined: Text?, words_off: Int }
 
 // Finds the key's concessions that a speech starts with. The swallowed words needn't have commas.
 pub fn Clerk.near_miss(self, text: Str, swallowed: [Text]) -> NearMiss? {
-  line = text.strip_suffix("—") else text.strip_suffix("!") else panic("a line has no ending")
+  line = without_ending(text)
   if @key.ruling_on(line) is some(:concedes(_)) { return none }
 
   (opening, speech) = split_reaction(plain_words("{line} {swallowed.join(" ")}").join(" "))
@@ -86,8 +85,7 @@ pub fn Clerk.unspent(self) -> List<Point> { @keepsakes().filter(point => not @sp
 pub fn Clerk.read_back(edit self) -> Text {
   point = copy @unspent()[0]
   cited = @entries.last_where(entry => entry.ruling == some(:concedes(point))) else never
-  statement =
-    split_reaction(cited.text.strip_suffix("—") else cited.text.strip_suffix("!") else never).1
+  statement = split_reaction(without_ending(cited.text)).1
   line = "You said yourself, “{statement}”."
   @spent.push(point)
   line

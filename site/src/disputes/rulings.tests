@@ -104,3 +104,10 @@ pub fn split_reaction(line: Str) -> (Str, Str) {
 
 expect split_reaction("Wait! Forget us! I love") == ("Wait! Forget us!", "I love")
 expect split_reaction("Now, where was I?") == ("Now, where was I?", "")
+
+// One of the rival's lines, less the mark that says whether it was cut off or finished.
+pub fn without_ending(line: Str) -> Str {
+  line.strip_suffix("—") else line.strip_suffix("!") else panic("a line has no ending")
+}
+
+expect without_ending("Wait! Forget us!—") == "Wait! Forget us!"

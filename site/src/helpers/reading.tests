@@ -1,5 +1,6 @@
 // Reads what the page shows. Nothing here presses or waits.
 import test_tabs { BrowserTab, css }
+import ../disputes/quarrels { Quarrel }
 import ../rules/answers { Answer }
 
 // The rival's words on the cloth.
@@ -23,3 +24,5 @@ pub fn is_prize_with_heron(tab: BrowserTab) -> Bool {
 }
 
 pub fn button_for(answer: Answer) -> Text { css("#{answer.name}") }
+
+pub fn tab_for(quarrel: Quarrel) -> Text { css("[role=tab] b", text: quarrel.title) }

@@ -1,8 +1,9 @@
 // Opens the page, and begins a hearing in it.
-import test_tabs { BrowserTab, css, open_blank_tab }
+import test_tabs { BrowserTab, open_blank_tab }
 import ../disputes/quarrels { Quarrel }
 import ../rules/disputes { Round }
 import ../rules/pacing { Pace }
+import ./reading { tab_for }
 
 pub data Screen { width: Int, height: Int }
 
@@ -34,7 +35,7 @@ pub fn begin_hearing(
   if round is :appeal { visit_with(tab, a_star_for_each) } else { tab.visit("/") }
 
   var targets: List<Text> = if is_muted { ["Mute"] } else { [] }
-  targets.push(css("[role=tab] b", text: quarrel.title))
+  targets.push(tab_for(quarrel))
   targets.push(if round is :appeal { "Hear the appeal" } else { "Begin the hearing" })
   tab.type("Pace", pace.label)
   for target in targets {

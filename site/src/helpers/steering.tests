@@ -3,7 +3,7 @@
 import random
 import test_tabs { BrowserTab, css }
 import ../disputes/quarrels { Quarrel }
-import ../disputes/rulings { split_reaction }
+import ../disputes/rulings { split_reaction, without_ending }
 import ../rules/answers { Answer }
 import ../rules/clauses { Clause, join_words }
 import ../rules/disputes { Round }
@@ -116,7 +116,7 @@ pub fn steer_from(
 // Takes a hearing that has just begun to its verdict, by way of this line, which `rest` would have
 // finished. Returns the selector of the line's row in the transcript.
 pub fn play_line(tab: BrowserTab, quarrel: Quarrel, round: Round, line: Str, rest: Str) -> Text {
-  said = line.strip_suffix("—") else line.strip_suffix("!") else never
+  said = without_ending(line)
   reached = steer_from(
     tab,
     understudy(tab, quarrel, round),
@@ -126,7 +126,7 @@ pub fn play_line(tab: BrowserTab, quarrel: Quarrel, round: Round, line: Str, res
   ask_until(tab, said)
   tab.press(if rest.is_empty() { "n" } else { "space" })
   shown = caption(tab)
-  expect split_reaction(shown.strip_suffix("!") else shown).1 == (line.strip_suffix("!") else line)
+  expect split_reaction(without_ending(shown)).1 == said and shown.ends_with(line)
 
   hurry_to_verdict(tab)
   row = ".minutes li:nth-child({reached.transcript.size + 1})"

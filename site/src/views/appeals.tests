@@ -1,6 +1,6 @@
 // Appeals, played in the page from their first speech to their verdict.
 import test_tabs { BrowserTab, css, wait }
-import ../disputes/rulings { split_reaction }
+import ../disputes/rulings { split_reaction, without_ending }
 import ../helpers/playing {
   ask_until, catch_speech, choose, cut_short, decree, let_finish, wait_until,
 }
@@ -97,7 +97,7 @@ test "reading back gets an argument at any temper, and two keepsakes to spare ea
   expect keepsakes.size == 3 and tab.texts(css(".unspent")) == ["3 unspent"]
 
   choose(tab, :read_back)
-  statement = split_reaction(caught[0]).1.strip_suffix("—") else never
+  statement = split_reaction(without_ending(caught[0])).1
   expect heron_says(tab) == "You said yourself, “{statement}”."
   expect tab.texts(css(".keepsakes li")) == ["{keepsakes[0]} Spent", keepsakes[1], keepsakes[2]]
   expect tab.texts(css(".unspent")) == ["2 unspent"]

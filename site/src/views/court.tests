@@ -3,10 +3,10 @@
 import test_tabs { BrowserTab, css, wait }
 import ../clerk { Clerk, Entry, NearMiss }
 import ../disputes/quarrels { Quarrel }
-import ../disputes/rulings { split_reaction }
+import ../disputes/rulings { split_reaction, without_ending }
 import ../helpers/playing { wait_until }
 import ../helpers/reading {
-  button_for, caption, is_over, is_prize_with_heron, is_rival_speaking, is_waiting,
+  button_for, caption, heron_says, is_over, is_prize_with_heron, is_rival_speaking, is_waiting,
 }
 import ../helpers/starting { begin_hearing }
 import ../rules/answers { Answer }
@@ -66,8 +66,7 @@ fn printed_ruling(entry: Entry, rival: Str) -> Text {
 
 // Whether the line and the words that fall from it make up a statement. Those lose their commas.
 fn is_whole_speech(clerk: Clerk, line: Str, swallowed: [Text]) -> Bool {
-  said = line.strip_suffix("—") else line.strip_suffix("!") else line
-  speech = "{said} {swallowed.join(" ")}".trim().replace(",", "")
+  speech = "{without_ending(line)} {swallowed.join(" ")}".trim().replace(",", "")
   clerk.key.statements.keys().any(it => it.replace(",", "") == split_reaction(speech).1)
 }
 
@@ -107,7 +106,7 @@ fn hear_heron(tab: BrowserTab, clerk: Clerk) -> Text {
   wait_until(() => {
     if is_rival_speaking(tab) or is_over(tab) { return true }
     expect caption(tab) == (clerk.entries.last()?.text else "")
-    words = tab.texts(css(".retort")).join("")
+    words = heron_says(tab)
     expect words.starts_with(shown)
     shown = words
     false

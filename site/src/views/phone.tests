@@ -7,7 +7,7 @@ import ../helpers/playing {
   ask_until, catch_speech, choose, cut_short, hurry_to_verdict, wait_until,
 }
 import ../helpers/reading {
-  button_for, caption, heron_says, is_over, is_rival_speaking, is_waiting,
+  button_for, caption, heron_says, is_over, is_rival_speaking, is_waiting, tab_for,
 }
 import ../helpers/starting { Screen, a_star_for_each, begin_hearing, open_phone, visit_with }
 import ../helpers/steering { play_line, steer_from, understudy }
@@ -145,7 +145,7 @@ fn hear_heron(tab: BrowserTab, screen: Screen) {
   var checked: Text? = none
   wait_until(() => {
     if is_rival_speaking(tab) or is_over(tab) { return true }
-    words = tab.texts(css(".retort")).join("")
+    words = heron_says(tab)
     if checked != words { check_fit(tab, screen) }
     checked = words
     false
@@ -266,7 +266,7 @@ test "a dispute's longest speech fits each phone, with its ruling and the heron'
   }
 
   if is_waiting(tab) { choose(tab, :flatter) }
-  wait_until(() => tab.texts(css(".retort")).join("").ends_with("."))
+  wait_until(() => heron_says(tab).ends_with("."))
   for screen in every_phone {
     tab.resize(screen.width, screen.height)
     check_fit(tab, screen)
@@ -370,7 +370,7 @@ test "each dispute's playbill opens with Begin in sight, though its tab had to b
   visit_with(tab, each(a_star_for_each, "\{}"))
   check_begin(tab, screen)
   for quarrel in Quarrel.all.reversed() {
-    tab.tap(css("[role=tab] b", text: quarrel.title))
+    tab.tap(tab_for(quarrel))
     expect tab.texts(css(".briefing h2")) == [quarrel.title]
     check_begin(tab, screen)
   }

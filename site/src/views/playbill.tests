@@ -2,6 +2,7 @@
 import test_tabs { css, open_blank_tab, open_tab }
 import ../disputes/quarrels { Quarrel }
 import ../helpers/playing { play, wait_for }
+import ../helpers/reading { tab_for }
 import ../helpers/starting { begin_hearing, visit_with }
 
 with test_tabs
@@ -15,7 +16,7 @@ test "the playbill gives the goat's lesson, and says what each star is for" {
 
 test "the other disputes have black marks, and their third star says so" {
   tab = open_tab("/")
-  tab.click(css("[role=tab] b", text: each(Quarrel.teapot, :bell, :moon).title))
+  tab.click(tab_for(each(Quarrel.teapot, :bell, :moon)))
   expect tab.texts(css(".honors li")).last()
     == "Win with no black mark, and three drops of oil left"
 }
@@ -38,7 +39,7 @@ test "a browser with old stars keeps its settings, and is offered just that disp
   expect tab.texts(css(".appeal-offer .honors li"))
     == ["Win the appeal", "Win with two unspent keepsakes", "Win with no black mark"]
   for quarrel in Quarrel.all {
-    tab.click(css("[role=tab] b", text: quarrel.title))
+    tab.click(tab_for(quarrel))
     expect tab.is_visible("Hear the appeal") == (quarrel is :goat)
   }
 }
