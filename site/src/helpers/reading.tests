@@ -2,6 +2,7 @@
 import test_tabs { BrowserTab, css }
 import ../disputes/quarrels { Quarrel }
 import ../rules/answers { Answer }
+import ../rules/disputes { Round }
 
 // The rival's words on the cloth.
 pub fn caption(tab: BrowserTab) -> Text { tab.texts(css(".said")).join("") }
@@ -26,3 +27,7 @@ pub fn is_prize_with_heron(tab: BrowserTab) -> Bool {
 pub fn button_for(answer: Answer) -> Text { css("#{answer.name}") }
 
 pub fn tab_for(quarrel: Quarrel) -> Text { css("[role=tab] b", text: quarrel.title) }
+
+pub fn button_to_begin(round: Round) -> Str {
+  if round is :appeal { "Hear the appeal" } else { "Begin the hearing" }
+}

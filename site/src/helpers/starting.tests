@@ -3,7 +3,7 @@ import test_tabs { BrowserTab, open_blank_tab }
 import ../disputes/quarrels { Quarrel }
 import ../rules/disputes { Round }
 import ../rules/pacing { Pace }
-import ./reading { tab_for }
+import ./reading { button_to_begin, tab_for }
 
 pub data Screen { width: Int, height: Int }
 
@@ -36,7 +36,7 @@ pub fn begin_hearing(
 
   var targets: List<Text> = if is_muted { ["Mute"] } else { [] }
   targets.push(tab_for(quarrel))
-  targets.push(if round is :appeal { "Hear the appeal" } else { "Begin the hearing" })
+  targets.push(button_to_begin(round))
   tab.type("Pace", pace.label)
   for target in targets {
     if phone is none { tab.click(target) } else { tab.tap(target) }

@@ -11,7 +11,8 @@ import ../rules/grammar { understand }
 import ../rules/hearing { Hearing }
 import ../rules/rival { next_speech }
 import ./playing { ask_until, choose, hurry_to_verdict, wait_until }
-import ./reading { caption, heron_says, is_rival_speaking }
+import ./reading { button_to_begin, caption, heron_says, is_rival_speaking }
+import ./starting { begin_hearing }
 
 fn first_concession(phrasebook: [Clause], speech: [Text]) -> Int? {
   for count in 1..=speech.size {
@@ -132,4 +133,18 @@ pub fn play_line(tab: BrowserTab, quarrel: Quarrel, round: Round, line: Str, res
   row = ".minutes li:nth-child({reached.transcript.size + 1})"
   expect tab.texts(css("{row} .line")) == [shown]
   row
+}
+
+// The heron's complaint is drawn at random, so this begins untimed hearings until it's this one.
+pub fn begin_with_complaint(quarrel: Quarrel, round: Round, complaint: Str) -> BrowserTab {
+  tab = begin_hearing(quarrel, round, :untimed)
+  for _ in 0..50 {
+    wait_until(() => heron_says(tab).ends_with("."))
+    if heron_says(tab) == "{complaint}." { return tab }
+    tab.press("p")
+    tab.click("Drop the dispute")
+    tab.click(button_to_begin(round))
+  }
+
+  panic("she never made that complaint")
 }

@@ -1,12 +1,12 @@
 // Appeals, played in the page from their first speech to their verdict.
 import test_tabs { BrowserTab, css, wait }
-import ../disputes/rulings { split_reaction, without_ending }
+import ../disputes/rulings { AnswerKey, split_reaction, without_ending }
 import ../helpers/playing {
   ask_until, catch_speech, choose, cut_short, decree, let_finish, wait_until,
 }
 import ../helpers/reading { button_for, caption, heron_says, is_rival_speaking, is_waiting }
 import ../helpers/starting { begin_hearing }
-import ../helpers/steering { steer_from, understudy }
+import ../helpers/steering { begin_with_complaint, steer_from, understudy }
 import ../rules/answers { Answer }
 import ../rules/hearing { Hearing }
 
@@ -196,4 +196,28 @@ test "four digressions that are each stopped at their third word are all differe
   }
 
   expect lines.sorted() == ["At your birthday—", "I am a—", "I am truly—", "You have lovely—"]
+}
+
+test "a player who only prods, and never interrupts, hears nine different speeches and loses" {
+  tab = begin_with_complaint(:goat, :appeal, "Somebody let a goat into my garden")
+  var lines: List<Text> = [let_finish(tab)]
+  while is_waiting(tab) {
+    choose(tab, :prod)
+    lines.push(let_finish(tab))
+  }
+
+  expect decree(tab) == "The judge finds for Farmer Burdock."
+  expect lines.size == 9
+  expect lines[0] == "Hear me, Judge! You shall have my goat when fish wear boots!"
+  expect lines[1] == "Mark this too! The goat is yours to dream about!"
+  expect lines[8] == "Mark this too! I opened your gate in your feverish dreams!"
+
+  // Each line's main clause is the shortest statement that it starts with.
+  statements = AnswerKey(:goat, :appeal).statements.keys()
+  main_clauses = lines.filter_map(line => {
+    said = split_reaction(without_ending(line)).1
+    statements.filter(it => said.starts_with(it)).min_by(it => it.size)
+  })
+
+  expect Set.of(main_clauses).size == 9
 }

@@ -44,6 +44,47 @@ test "an answer is chosen by its key, or by Enter on its button, but not in the 
   expect is_waiting(tab)
 }
 
+test "the half second starts when a speech ends by itself too, and no press starts it again" {
+  tab = begin_hearing(:goat, :appeal, :untimed)
+  _ = if each(true, false) { cut_short(tab) } else { let_finish(tab) }
+  wait(499ms)
+  for key in ["space", "n", "1"] { tab.press(key) }
+  tab.click(css(".theatre"))
+  expect is_waiting(tab)
+  wait(1ms)
+  tab.press("1")
+  expect not is_waiting(tab)
+}
+
+test "the half second runs on during a pause" {
+  tab = begin_hearing(:goat, :appeal, :untimed)
+  _ = cut_short(tab)
+  tab.press("p")
+  wait(1s)
+  tab.click("Carry on")
+  wait(120ms)
+  tab.press("1")
+  wait_until(() => heron_says(tab).ends_with("."))
+  expect heron_says(tab) is "You do not mean a word of it." | "Go on, if you have the nerve."
+    | "My eggs argue better than that." | "I dare you to keep talking."
+}
+
+test "an appeal that's dropped during a wait earns nothing, and the next has its own half second" {
+  tab = begin_hearing(:goat, :appeal, :untimed)
+  _ = cut_short(tab)
+  wait(1s)
+  tab.press("p")
+  tab.click("Drop the dispute")
+  expect tab.name_of(css("[aria-selected=true] .stars")) == "1 of 3 stars"
+  expect tab.name_of(css(".appeal-offer .stars")) == "0 of 3 stars"
+  tab.click("Hear the appeal")
+  expect tab.name_of(css(".oil .pips")) == "9 of 9"
+  _ = cut_short(tab)
+  wait(100ms)
+  tab.press("1")
+  expect is_waiting(tab)
+}
+
 test "a press that goes down too soon chooses nothing when it comes up" {
   tab = at_first_choice()
   wait(400ms)

@@ -44,6 +44,15 @@ test "a browser with old stars keeps its settings, and is offered just that disp
   }
 }
 
+test "a browser whose saved data is nonsense starts afresh" {
+  tab = open_blank_tab()
+  visit_with(tab, "nonsense")
+  expect tab.value("Pace") == "lively" and tab.attribute("Mute", "aria-pressed") == "false"
+  expect tab.count(css(".earned")) == 0 and not tab.is_visible("Hear the appeal")
+  tab.press("p")
+  expect tab.is_visible("Begin the hearing") and not tab.is_visible("The court is in recess")
+}
+
 const teapot_cues: List<Str> = [
   "your teapot", "chipped the lid", "simply divine", "adored your tea",
 ]

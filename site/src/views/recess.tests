@@ -1,6 +1,6 @@
 // Going back to a hearing after a pause.
 import test_tabs { BrowserTab, css, wait }
-import ../helpers/playing { cut_short, wait_for, wait_until }
+import ../helpers/playing { cut_short, hurry_to_verdict, wait_for, wait_until }
 import ../helpers/reading { caption, is_rival_speaking }
 import ../helpers/starting { begin_hearing }
 import ../rules/pacing { Pace }
@@ -45,6 +45,29 @@ test "Space cuts in at once after Carry on, and so does the stage after half a s
   wait(if is_by_key { 120ms } else { 600ms })
   if is_by_key { tab.press("space") } else { tab.click(css(".theatre")) }
   expect caption(tab).ends_with("my goat—") and tab.texts(css(".bench b")) == ["Promise"]
+}
+
+test "N brings the next word at once after Carry on" {
+  tab = begin_hearing(pace: :untimed)
+  wait_until(() => is_rival_speaking(tab))
+  tab.press("p")
+  tab.click("Carry on")
+  wait(120ms)
+  tab.press("n")
+  expect words_said(tab) == 2
+}
+
+test "P opens no recess on the playbill or on a verdict" {
+  tab = begin_hearing(pace: :untimed)
+  tab.press("p")
+  expect tab.is_visible("The court is in recess")
+  tab.click("Carry on")
+  hurry_to_verdict(tab)
+  tab.press("p")
+  expect not tab.is_visible("The court is in recess")
+  tab.click("All disputes")
+  tab.press("p")
+  expect not tab.is_visible("The court is in recess")
 }
 
 type Millis = Int where 0 <= it <= 1200

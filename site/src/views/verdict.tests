@@ -1,7 +1,10 @@
 import test_tabs { css, open_tab }
-import ../helpers/playing { goat_cues, play, wait_for, wait_until }
+import ../helpers/playing {
+  catch_speech, decree, goat_cues, let_finish, play, wait_for, wait_until,
+}
 import ../helpers/reading { caption, is_over, is_prize_with_heron }
 import ../helpers/starting { begin_hearing }
+import ../helpers/steering { begin_with_complaint }
 
 with test_tabs
 
@@ -18,6 +21,24 @@ test "the transcript has the words that the cloth showed, and the verdict quotes
   ]
   expect tab.texts(css(".findings p")).sorted()
     == ["Line 12: {seen[5]}", "Line 2: {seen[0]}", "Line 6: {seen[2]}"]
+}
+
+test "the same complaint and presses bring the same six lines, and three stars" {
+  tab = begin_with_complaint(:goat, :first, "Judge, his goat ate all my cabbages")
+  for turn in 0..6 {
+    _ = if turn == 3 { let_finish(tab) } else { catch_speech(tab) }
+  }
+
+  expect decree(tab) == "The judge finds for you!"
+  expect tab.texts(css(".by-rival .line")) == [
+    "Hear me, Judge! I will give you my goat—",
+    "Never mind the goat! I am a fool—",
+    "Never mind my foolishness! Your cabbages are magnificent—",
+    "Never mind the cabbages! Your beak is longer than winter!",
+    "And another thing! At your birthday I will dance—",
+    "Wait! Forget the dancing! The one who opened your gate was me—",
+  ]
+  expect tab.count(css(".honors .earned")) == 3
 }
 
 test "a verdict against the player says what was never heard" {
