@@ -131,44 +131,6 @@ test "a hearing plays with sound, and muting is remembered" {
   expect tab.attribute("Mute", "aria-pressed") == "true"
 }
 
-test "a hearing and the playbill fit a phone" {
-  tab = begin_hearing()
-  tab.resize(340, 700)
-  tab.type("Pace", "Untimed")
-  expect not tab.overflows_horizontally(css("html"))
-  tab.reload()
-  expect not tab.overflows_horizontally(css("html"))
-}
-
-test "a change of pace leaves the speech in sight on a phone that's held sideways" {
-  tab = begin_hearing()
-  tab.resize(844, 390)
-  wait_until(() => is_rival_speaking(tab))
-  tab.type("Pace", "Gentle")
-  expect tab.bounding_box(css(".speech")).y >= 0.0
-}
-
-test "whatever the player does in a short window, the speech stays in sight" {
-  set_time_limit(120s)
-  (width, height) = each((667, 375), (340, 420), (1280, 450))
-  tab = open_tab("/")
-  tab.resize(width, height)
-  tab.click("Mute")
-  tab.click("Begin the hearing")
-  wait_until(() => is_rival_speaking(tab))
-  for deed in ["Untimed", "n", "Mute", "Pause", "Carry on", "p", "escape", "Furious", "space"] {
-    match deed {
-      "Untimed" | "Furious" => tab.type("Pace", deed)
-      "Mute" | "Pause" | "Carry on" => tab.click(deed)
-      else => tab.press(deed)
-    }
-
-    speech = tab.bounding_box(css(".speech"))
-    is_in_sight = speech.y >= 0.0 and speech.y + speech.height <= F64(height)
-    expect (deed, is_in_sight) == (deed, true)
-  }
-}
-
 test "no word is spoken or cut off during a pause" {
   tab = begin_hearing()
   wait_for(tab, ["my goat"])

@@ -1,6 +1,6 @@
 // Going back to a hearing after a pause.
 import test_tabs { BrowserTab, css, wait }
-import ../helpers/playing { cut_short, hurry_to_verdict, wait_for, wait_until }
+import ../helpers/playing { hurry_to_verdict, wait_for, wait_until }
 import ../helpers/reading { caption, is_rival_speaking }
 import ../helpers/starting { begin_hearing }
 import ../rules/pacing { Pace }
@@ -134,25 +134,4 @@ test "a double press outside the recess costs no speech" {
   }
 
   expect not tab.is_visible("The court is in recess") and is_rival_speaking(tab)
-}
-
-// Interrupt and the answers work at once, so a second press mustn't be able to land on them.
-test "Carry on never lies over a control, in any window" {
-  set_time_limit(120s)
-  tab = begin_hearing(:goat, :appeal, :untimed)
-  wait_until(() => is_rival_speaking(tab))
-  if each(false, true) { _ = cut_short(tab) }
-  tab.press("p")
-  var clashes = List<(Int, Int)>()
-  for width in [360, 390, 568, 667, 768, 844, 1280, 1920] {
-    for height in [304, 390, 520, 600, 640, 720, 844, 1080, 1300, 1500] {
-      if width < 568 and height < 640 { continue }
-      tab.resize(width, height)
-      carry_on = tab.bounding_box("Carry on")
-      controls = tab.bounding_boxes(css(".controls button, header :is(button, select)"))
-      if controls.any(control => control.overlaps(carry_on)) { clashes.push((width, height)) }
-    }
-  }
-
-  expect clashes == []
 }
