@@ -1,7 +1,7 @@
 // A hearing on a phone, played by touch.
 import test_tabs { BrowserTab, css, wait }
 import ../clerk { Clerk }
-import ../disputes/rulings { AnswerKey, split_reaction }
+import ../disputes/rulings { split_reaction }
 import ../helpers/measuring { check_fit, every_phone, phones, short_phones }
 import ../helpers/playing { cut_short, wait_until }
 import ../helpers/reading {
@@ -12,16 +12,6 @@ import ../rules/answers { Answer }
 import ../rules/disputes { Round }
 
 with test_tabs
-
-test "Next word and the black marks can be seen on a phone, without a swipe that interrupts" {
-  screen = each(Screen { width: 844, height: 390 }, Screen { width: 360, height: 640 })
-  tab = begin_hearing(:moon, :first, :untimed, phone: screen)
-  wait_until(() => is_rival_speaking(tab))
-  for target in ["Next word", css(".marks .pips")] {
-    box = tab.bounding_box(target)
-    expect box.y >= 0.0 and box.y + box.height <= F64(screen.height)
-  }
-}
 
 test "the moon's black marks and unspent keepsakes are in sight on a short phone" {
   set_time_limit(120s)
@@ -54,36 +44,12 @@ fn hear_heron(tab: BrowserTab, screen: Screen) {
   })
 }
 
-test "a whole hearing is played on a phone by touch, with everything in sight after every word" {
-  set_time_limit(5m)
-  screen = each(phones[..] + short_phones)
-  tab = begin_hearing(:moon, :first, :untimed, phone: screen)
-  key = AnswerKey(:moon)
-  buttons = tab.bounding_box(css(".controls"))
-  hear_heron(tab, screen)
-  while not is_over(tab) {
-    while is_rival_speaking(tab) {
-      check_fit(tab, screen)
-      is_cue = key.ruling_on(caption(tab)) is some(:concedes(_))
-        or ["My foolish", "What I", "My kind"].has(split_reaction(caption(tab)).1)
-      tab.tap(if is_cue { "Interrupt!" } else { "Next word" })
-    }
-
-    expect tab.bounding_box(css(".controls")) == buttons
-    hear_heron(tab, screen)
-  }
-
-  expect tab.texts(css(".honors .earned")) == ["Win the dispute", "Win with two keepsakes"]
-  expect tab.count(css(".findings b", text: "You stand accused.")) == 1
-}
-
-test "a whole appeal is played on a phone by touch, with everything in sight after every word" {
-  set_time_limit(5m)
-  screen = each(phones[..] + short_phones)
-  tab = begin_hearing(:moon, :appeal, :untimed, phone: screen)
-  var clerk = Clerk(:moon, :appeal), given = Set<Answer>()
-  expect tab.name_of(css(".oil .pips")) == "11 of 11"
+// Plays the moon's hearing by touch, and checks the fit after every word. It catches each
+// concession, stops each retraction and takes the clerk's advice. Returns the answers that it gave.
+fn play_by_touch(tab: BrowserTab, screen: Screen, round: Round) -> Set<Answer> {
+  var clerk = Clerk(:moon, round), given = Set<Answer>()
   frames = tab.bounding_boxes(css(".controls, .cloth > svg"))
+  expect tab.is_visible(css(".marks .pips"))
   hear_heron(tab, screen)
   while not is_over(tab) {
     while is_rival_speaking(tab) {
@@ -94,10 +60,10 @@ test "a whole appeal is played on a phone by touch, with everything in sight aft
     }
 
     clerk.note(caption(tab))
+    if is_waiting(tab) { wait(500ms) }
+    expect tab.bounding_boxes(css(".controls, .cloth > svg")) == frames
     if is_waiting(tab) {
-      wait(500ms)
       check_fit(tab, screen)
-      expect tab.bounding_boxes(css(".controls, .cloth > svg")) == frames
       answer = clerk.advice()
       tab.tap(button_for(answer))
       given.add(answer)
@@ -107,7 +73,25 @@ test "a whole appeal is played on a phone by touch, with everything in sight aft
     hear_heron(tab, screen)
   }
 
-  expect given.size == 3 and tab.texts(css(".decree")) == ["The judge finds for you!"]
+  given
+}
+
+test "a whole hearing is played on a phone by touch, with everything in sight after every word" {
+  set_time_limit(5m)
+  screen = each(phones[..] + short_phones)
+  tab = begin_hearing(:moon, :first, :untimed, phone: screen)
+  expect play_by_touch(tab, screen, :first).size == 0
+  expect tab.texts(css(".honors .earned")) == ["Win the dispute", "Win with two keepsakes"]
+  expect tab.count(css(".findings b", text: "You stand accused.")) == 1
+}
+
+test "a whole appeal is played on a phone by touch, with everything in sight after every word" {
+  set_time_limit(5m)
+  screen = each(phones[..] + short_phones)
+  tab = begin_hearing(:moon, :appeal, :untimed, phone: screen)
+  expect tab.name_of(css(".oil .pips")) == "11 of 11"
+  expect play_by_touch(tab, screen, :appeal).size == 3
+  expect tab.texts(css(".decree")) == ["The judge finds for you!"]
 }
 
 test "a second tap where Interrupt was chooses nothing, and nor does a tap on the stage" {
