@@ -1,5 +1,5 @@
 // What stays in sight in a hearing, in windows of every size.
-import test_tabs { css, open_tab }
+import test_tabs { BoundingBox, BrowserTab, css, open_tab }
 import ../disputes/quarrels { Quarrel }
 import ../helpers/measuring { contains, extent, phones, window_of }
 import ../helpers/playing { catch_speech, choose, cut_short, wait_until }
@@ -7,6 +7,29 @@ import ../helpers/reading { is_rival_speaking }
 import ../helpers/starting { Screen, begin_hearing }
 
 with test_tabs
+
+fn box_at(tab: BrowserTab, width: Int, height: Int, selector: Str) -> BoundingBox {
+  tab.resize(width, height)
+  tab.bounding_box(css(selector))
+}
+
+test "a hearing changes its layout at 832 pixels wide, and at 704 and 368 high" {
+  tab = begin_hearing(pace: :untimed)
+  wait_until(() => is_rival_speaking(tab))
+  for (width, is_beside) in [(831, false), (832, true)] {
+    (slate, stage) = (box_at(tab, width, 900, "aside"), box_at(tab, width, 900, ".theatre"))
+    expect (slate.x >= stage.x + stage.width) == is_beside
+    expect (slate.y >= stage.y + stage.height) == not is_beside
+  }
+
+  for (height, is_below) in [(703, true), (704, false)] {
+    (keepsakes, oil) = (box_at(tab, 1280, height, "aside h3"), box_at(tab, 1280, height, ".oil"))
+    expect (keepsakes.y > oil.y) == is_below
+  }
+
+  // A title that's hidden keeps one pixel, for a screen reader.
+  expect box_at(tab, 844, 367, "h1").width == 1.0 and box_at(tab, 844, 368, "h1").width > 100.0
+}
 
 // The gauges are promised to be in sight in any window that's at least as large as one of these.
 const smallest_windows = [Screen { width: 568, height: 304 }, Screen { width: 360, height: 640 }]
