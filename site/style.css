@@ -4,6 +4,6 @@
 @import "./styles/puppets.css";
 @import "./styles/captions.css";
 @import "./styles/paper.css";
-@import "./styles/phone.css";
+@import "./styles/layout.css";
 
 @palette { color: #e9a53c; gray: warm }

@@ -17,14 +17,7 @@ body {
   background: radial-gradient(ellipse 70% 34rem at 42% 20rem, #43220f, transparent) no-repeat var(--night);
 }
 
-.house {
-  /* The stage gets narrower in a short window, so that the button under it stays in sight. */
-  max-width: clamp(58rem, 165dvh - 1rem, 84rem);
-  margin: 0 auto;
-  padding: 0.6rem clamp(0.5rem, 2vw, 1.5rem) 1rem;
-  background: none;
-  color: var(--cream);
-}
+.house { background: none; color: var(--cream) }
 
 .house > header {
   display: flex;
@@ -44,16 +37,6 @@ h1 {
   font-style: italic;
   white-space: nowrap;
 }
-
-main {
-  display: grid;
-  grid-template: "stage side" auto "below side" 1fr / minmax(0, 1fr) 19rem;
-  gap: 0.8rem 1.1rem;
-}
-
-main > * { grid-area: below }
-main > .theatre { grid-area: stage }
-main > aside, main > .briefing { grid-area: side }
 
 .court .theatre, .big {
   cursor: pointer;
@@ -80,11 +63,6 @@ button.primary:hover { background: #b93322 }
 .choices button:enabled { border-color: var(--gold); background: #4d2013 }
 .choices small { font-size: 0.9rem; font-style: italic; font-weight: 400 }
 .choices kbd { border: 1px solid #7a5238; background: #26150f; color: var(--cream) }
-
-/* The buttons are as high as the answers that take their place, so that nothing moves unless an
-   answer needs another line. */
-.appeal .controls .big { height: 3.4rem }
-.appeal .choices .big { height: auto; min-height: 3.4rem }
 
 .buttons { display: flex; flex-wrap: wrap; gap: 0.5rem }
 .buttons > * { flex: auto }
@@ -120,8 +98,3 @@ button.primary:hover { background: #b93322 }
 .programme [role=tab]:hover { background: #3a1f14 }
 .programme [role=tab][aria-selected=true] { border-color: var(--gold); background: #4d2013 }
 .portrait { grid-row: span 2; width: 100%; height: auto; border-radius: 50%; background: #f8d994 }
-
-@media (width < 52rem) {
-  .programme { grid-template-columns: 1fr 1fr }
-  main { grid-template: "stage" "side" "below" / minmax(0, 1fr) }
-}

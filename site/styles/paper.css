@@ -77,12 +77,6 @@
 .oil .lit { background: #c67a12 }
 .temper .lit { background: var(--red) }
 
-/* In a low window the keepsakes go below the gauges, which they would push out of sight. */
-@media (height < 44rem) {
-  .court .paper > :is(h3, .hint, .keepsakes) { order: 2 }
-  .paper .gauges { margin-top: 0 }
-}
-
 /* Forced colors paint over any background that isn't one of the system's own colors. */
 @media (forced-colors: active) {
   .gauges .pips .lit { background: CanvasText }
@@ -119,13 +113,6 @@
 .by-rival .line { font-weight: 700 }
 .by-player .line { font-style: italic }
 
-@media (width < 66rem) {
-  .minutes li { grid-template-columns: 1fr }
-  .minutes li:has(.miss) .line { grid-row: auto }
-}
-
-/* In the middle of a very high window, Carry on would lie over the hearing's buttons. */
-dialog.paper { bottom: max(0px, 100dvh - 60rem) }
 dialog.paper :is(dt, dd, kbd) { color: var(--ink) }
 
 .honors li { display: flex; gap: 0.5rem; color: var(--faded-ink) }

@@ -1,5 +1,59 @@
-/* On a phone or in a small window, a hearing is exactly as high as the window, since a swipe to scroll
-   it would interrupt. The words get their room first, and the puppets have what's left. */
+/* Where the parts of each screen go, in each size of window. The sizes in this comment are pixels at
+   the browser's usual type, where a query's rem is 16. A hearing has these layouts:
+
+   Layout    Window                             What it does
+   Roomy     832 wide and 704 high, or more     The slate is beside the stage.
+   Low       832 wide or more, 512 to 703 high  As roomy, but the keepsakes go below the gauges.
+   Compact   under 832 wide, or under 512 high  It fills the window, in one of these three ways.
+   Upright   compact, and no wider than high    The stage, the buttons and the slate are stacked.
+   Sideways  compact, and wider than high       The slate and the buttons are beside the stage.
+   Short     sideways, and under 368 high       As sideways, but the stage takes the title's place.
+
+   A window gets every block below that it matches, so their order matters, and this sheet is the
+   last to be imported. The stage also goes by its own width, in theatre.css and captions.css. */
+
+/* EVERY SCREEN */
+
+.house {
+  /* The stage gets narrower in a short window, so that the button under it stays in sight. */
+  max-width: clamp(58rem, 165dvh - 1rem, 84rem);
+  margin: 0 auto;
+  padding: 0.6rem clamp(0.5rem, 2vw, 1.5rem) 1rem;
+}
+
+main {
+  display: grid;
+  grid-template: "stage side" auto "below side" 1fr / minmax(0, 1fr) 19rem;
+  gap: 0.8rem 1.1rem;
+}
+
+main > * { grid-area: below }
+main > .theatre { grid-area: stage }
+main > aside, main > .briefing { grid-area: side }
+
+@media (width < 52rem) {
+  main { grid-template: "stage" "side" "below" / minmax(0, 1fr) }
+}
+
+/* A HEARING */
+
+/* Roomy. The buttons are as high as the answers that take their place, so that nothing moves unless
+   an answer needs another line. */
+.appeal .controls .big { height: 3.4rem }
+.appeal .choices .big { height: auto; min-height: 3.4rem }
+
+/* Low and compact. The keepsakes would push the gauges out of sight, so the slate is reordered:
+     0  its heading, the demands and the gauges, which have to stay in sight;
+     1  the keepsakes, with their own heading and hint;
+     2  the gauges' hints, once a compact slate has taken the gauges apart. */
+@media (width < 52rem), (height < 44rem) {
+  .court .paper > :is(h3, .hint, .keepsakes) { order: 1 }
+  .court .gauges .hint { order: 2 }
+  .paper .gauges { margin-top: 0 }
+}
+
+/* Compact. The hearing is exactly as high as the window, since a swipe to scroll it would interrupt.
+   The words get their room first, and the puppets have what's left. */
 @media (width < 52rem), (height < 32rem) {
   .house:has(.court) {
     display: grid;
@@ -67,11 +121,11 @@
     overflow-y: auto;
   }
 
-  .court .paper > *, .court .gauges .hint { grid-column: 1 / -1; order: 2 }
-  .court .paper > h2 { order: 0; font-size: 1rem }
+  .court .paper > *, .court .gauges .hint { grid-column: 1 / -1 }
+  .court .paper > h2 { font-size: 1rem }
   .court .paper > h3 { margin-top: 2px; padding-top: 4px }
   .court .paper .hint { font-size: 0.8rem; line-height: 1.15 }
-  .court .paper > .demands { order: 0; gap: 2px; margin: 2px 0; font-size: 0.95rem }
+  .court .paper > .demands { gap: 2px; margin: 2px 0; font-size: 0.95rem }
   .court .demands li { gap: 6px }
   .court .demands small { display: inline; font-size: 0.62rem }
   .court .seal { width: 1.1rem; height: 1.1rem; font-size: 0.8rem }
@@ -80,7 +134,6 @@
   .court .keepsakes li { margin: 0 }
   .court .paper .gauges, .court .gauges > div { display: contents }
   .court .gauges dt { font-size: 0.62rem; line-height: 1.3; white-space: nowrap }
-  .court .gauges .hint { order: 3 }
   .court .oil .hint { margin-top: 2px; padding-top: 4px; border-top: 1px solid #6b4c3540 }
 
   /* The drops of oil shrink if they must, so that none is cut off. */
@@ -89,14 +142,14 @@
   .court .temper i { width: 10px }
 }
 
-/* Upright, the gauges stand side by side, each under its name. */
+/* Upright. The gauges stand side by side, each under its name. */
 @media ((width < 52rem) or (height < 32rem)) and (orientation: portrait) {
   .court .gauges dt { grid-row: 3 }
   .court .gauges dd:not(.hint) { grid-row: 4; align-self: center }
   .house:has(.court) { min-height: 31rem }
 }
 
-/* Sideways, the slate and the buttons are beside the stage. In a wider font, they get more room. */
+/* Sideways. In a wider font, the slate and the buttons get more room. */
 @media ((width < 52rem) or (height < 32rem)) and (orientation: landscape) {
   main.court { grid-template: "stage side" minmax(0, 1fr) "stage below" auto / minmax(0, 1fr) max(16.5rem, 28ch) }
   .court .speech { min-height: 3lh; font-size: clamp(17px, 3.7cqw, 1.3rem) }
@@ -105,8 +158,7 @@
   .court .pips { justify-content: end }
 }
 
-/* With an address bar there's less height still. The stage takes the title's place, and the slate is
-   set close. */
+/* Short. An address bar leaves a phone less height still, so the slate is set close. */
 @media (height < 23rem) and (orientation: landscape) {
   .house:has(.court) { grid-template-rows: minmax(0, 1fr); padding: 4px }
   .house:has(.court) > * { grid-area: 1 / 1 }
@@ -129,6 +181,14 @@
   .court .demands li { line-height: 1.05 }
 }
 
+@keyframes appear { from { opacity: 0; scale: 0.8 } }
+
+/* THE PLAYBILL */
+
+@media (width < 52rem) {
+  .programme { grid-template-columns: 1fr 1fr }
+}
+
 /* The playbill scrolls, so Begin comes straight after the dispute's title, where it's in sight. */
 @media (width < 36rem), (height < 32rem) {
   .briefing > :is(h2, .big) { order: -1 }
@@ -140,4 +200,15 @@
   main.playbill { grid-template: "stage side" auto "below side" 1fr / minmax(0, 1fr) 16.5rem }
 }
 
-@keyframes appear { from { opacity: 0; scale: 0.8 } }
+/* THE VERDICT */
+
+/* There's no room for three columns, so a line's speaker, words and ruling are stacked. */
+@media (width < 66rem) {
+  .minutes li { grid-template-columns: 1fr }
+  .minutes li:has(.miss) .line { grid-row: auto }
+}
+
+/* THE RECESS */
+
+/* In the middle of a very high window, Carry on would lie over the hearing's buttons. */
+dialog.paper { bottom: max(0px, 100dvh - 60rem) }
