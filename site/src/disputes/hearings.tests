@@ -7,7 +7,7 @@ import ../rules/disputes { Move, Round }
 import ../rules/hearing { Hearing }
 import ../rules/honors { Honor }
 import ../rules/quotations { unspent_keepsakes }
-import ../rules/rival { temper }
+import ../rules/temper { temper }
 import ./quarrels { Quarrel }
 import ./rulings { split_reaction }
 

@@ -3,7 +3,7 @@
 import ./clauses { Point }
 import ./disputes { Dispute, Move }
 import ./quotations { is_quotation, read_back }
-import ./rival { temper }
+import ./temper { temper }
 import ./transcript { Line }
 import ./wordings { Wordings, is_repeat }
 

@@ -1,7 +1,7 @@
 // How long each word hangs in the air.
 import json { Json }
 import ./hearing { Hearing }
-import ./rival { temper }
+import ./temper { temper }
 
 const percent_faster_per_degree = 7
 

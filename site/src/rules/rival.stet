@@ -10,8 +10,6 @@ import ./recipes { Recipe, pick, retraction }
 import ./repeats { heard_in }
 import ./transcript { Line, dice, rival_turns }
 
-pub const hottest_temper = 4
-
 type Aim = argue(Point) | retract(Point) | digress | bluster | accuse
 
 // The dispute has to be open, so that there's oil in the lamp and a demand left to argue about.
@@ -248,17 +246,4 @@ fn reactions(transcript: [Line], record: Record) -> List<Clause> {
   last = transcript.find_last_where(line => line.speaker == :rival) else return prefaces.to_begin
   if record.meanings[last] is some(:concedes(point)) { return prefaces.after_conceding(point) }
   if transcript[last].is_cut_off { prefaces.after_a_cut } else { prefaces.after_finishing }
-}
-
-// Each interruption heats the rival by one degree, and each finished speech cools by two.
-pub fn temper(transcript: [Line]) -> Int {
-  claim 0 <= result <= 4
-
-  var heat = 0
-  for line in transcript {
-    if line.speaker == :player { continue }
-    heat = if line.is_cut_off { min(heat + 1, hottest_temper) } else { max(heat - 2, 0) }
-  }
-
-  heat
 }

@@ -67,10 +67,3 @@ test "the rival may choose any of the speeches that fit" {
   // There are three prefaces, and four digressions with eleven twists among them.
   expect replies_to([cut("You shall")]).size == 3 * 11
 }
-
-test "interruptions heat the rival, and finishing cools" {
-  (hot, cool) = (cut("I"), finished("I"))
-  expect temper([hot, hot, hot]) == 3
-  expect temper([hot, hot, hot, hot, hot, hot, cool]) == 2
-  expect temper([cool, hot]) == 1
-}

@@ -4,7 +4,7 @@ import ../rules/clauses { Point }
 import ../rules/hearing { Hearing }
 import ../rules/judge { Record, marks_to_lose }
 import ../rules/quotations { spent_points }
-import ../rules/rival { hottest_temper, temper }
+import ../rules/temper { hottest_temper, temper }
 import ./ruling { kind_label }
 
 pub view Slate(hearing: Hearing, record: Record, rival_name: Str) {
