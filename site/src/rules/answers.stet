@@ -4,7 +4,7 @@ import ./clauses { Point }
 import ./disputes { Dispute, Move }
 import ./quotations { is_quotation, read_back }
 import ./temper { temper }
-import ./transcript { Line }
+import ./transcript { Line, last_rival_line }
 import ./wordings { Wordings, is_repeat }
 
 pub table Answer | label: Str {
@@ -85,7 +85,7 @@ pub fn demand_just_conceded(dispute: Dispute, transcript: [Line]) -> Point? {
       })
   }
 
-  last = try transcript.find_last_where(line => line.speaker == :rival)
+  last = try last_rival_line(transcript)
   some(:concedes(point)) = dispute.record(transcript).meanings[last] else return none
   if dispute.demands.has(point) { point } else { none }
 }

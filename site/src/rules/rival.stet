@@ -8,7 +8,7 @@ import ./judge { Record }
 import ./prefaces
 import ./recipes { Recipe, pick, retraction }
 import ./repeats { heard_in }
-import ./transcript { Line, dice, rival_turns }
+import ./transcript { Line, dice, last_rival_line, rival_turns }
 
 type Aim = argue(Point) | retract(Point) | digress | bluster | accuse
 
@@ -243,7 +243,7 @@ fn freshest<T: Equal + Copy>(choices: [T], is_fresh: fn(T) -> Bool) -> List<T> {
 fn are_all_heard(recipes: [Recipe], heard: [Recipe]) -> Bool { recipes.all(it => heard.has(it)) }
 
 fn reactions(transcript: [Line], record: Record) -> List<Clause> {
-  last = transcript.find_last_where(line => line.speaker == :rival) else return prefaces.to_begin
+  last = last_rival_line(transcript) else return prefaces.to_begin
   if record.meanings[last] is some(:concedes(point)) { return prefaces.after_conceding(point) }
   if transcript[last].is_cut_off { prefaces.after_a_cut } else { prefaces.after_finishing }
 }

@@ -15,6 +15,11 @@ pub fn Line.text(self) -> Text { join_words(@words) + @ending() }
 
 pub fn rival_turns(transcript: [Line]) -> Size { transcript.count(line => line.speaker == :rival) }
 
+// The position of the rival's last line, or none before the first.
+pub fn last_rival_line(transcript: [Line]) -> Int? {
+  transcript.find_last_where(line => line.speaker == :rival)
+}
+
 // Random numbers that depend on nothing but the words so far.
 pub fn dice(transcript: [Line]) -> Rng {
   var hash: u32 = 0

@@ -3,7 +3,7 @@ import ../game
 import ../rules/clauses { Meaning }
 import ../rules/hearing { Hearing }
 import ../rules/judge { Record }
-import ../rules/transcript { Line }
+import ../rules/transcript { Line, last_rival_line }
 import ../stage/puppet { Pose }
 import ../stage/theatre { Scene, Theatre }
 import ./captions { Swallowed, Words }
@@ -30,7 +30,7 @@ pub view Court(hearing: Hearing) {
 
 // The rival's last line stays up, with its ruling, until the next one begins.
 view RivalCaption(hearing: Hearing, record: Record) {
-  last = if hearing.can_interrupt() { none } else { last_rival_line(hearing) }
+  last = if hearing.can_interrupt() { none } else { last_rival_line(hearing.transcript) }
   so_far: [Text] = if hearing.speaker == :rival { hearing.heard() } else { [] }
   words = if last is some(at) { hearing.transcript[at].words[..] } else { so_far }
 
@@ -55,14 +55,10 @@ view PlayerCaption(hearing: Hearing) {
 
   ended: read Line? = if hearing.speaker == :rival { hearing.transcript.last() } else { none }
 
-  <p class="retort" class.opening={last_rival_line(hearing) is none}>
+  <p class="retort" class.opening={last_rival_line(hearing.transcript) is none}>
     <Words words={if ended is some(line) { line.words[..] } else { hearing.heard() }}/>
     if ended is some(line) { {line.ending()} }
   </p>
-}
-
-fn last_rival_line(hearing: Hearing) -> Int? {
-  hearing.transcript.find_last_where(line => line.speaker == :rival)
 }
 
 fn scene_of(hearing: Hearing, record: Record) -> Scene {
@@ -72,7 +68,7 @@ fn scene_of(hearing: Hearing, record: Record) -> Scene {
     return scene
   }
 
-  if last_rival_line(hearing) is some(at) {
+  if last_rival_line(hearing.transcript) is some(at) {
     (scene.player, scene.rival) = reactions(record.meanings[at], hearing.transcript[at].is_cut_off)
   }
 
