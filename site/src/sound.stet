@@ -32,7 +32,7 @@ pub fn toggle_mute() {
 // Plays whatever has just happened: a word, or the end of one of the rival's lines.
 pub fn accompany(quarrel: Quarrel, hearing: Hearing) {
   lines = hearing.transcript
-  if hearing.heard().last() is some(word) {
+  if hearing.words_so_far().last() is some(word) {
     pitch = if hearing.speaker == :rival { rival_pitch(quarrel) } else { heron_pitch }
     play([pitch * scale[word.size % scale.size]], 0.18)
   } else if lines.last() is some(line) and line.speaker == :rival {

@@ -11,25 +11,25 @@ import ../rules/temper { temper }
 import ./quarrels { Quarrel }
 import ./rulings { split_reaction }
 
-test "any presses lead to a verdict, on a transcript of just what was heard" (
+test "any presses lead to a verdict, on a transcript of just what was spoken" (
   quarrel: Quarrel,
   round: Round,
   waits: List<u8>,
 ) {
   dispute = quarrel.dispute(round)
-  var hearing = Hearing(dispute, dispute.complaints[0]), heard = List<Text>()
+  var hearing = Hearing(dispute, dispute.complaints[0]), spoken = List<Text>()
   for wait in waits.map(it => Int(it) % 32) + [1000] {
     for step in 0..wait {
       hearing.choose(Answer.all[step % Answer.all.size])
       hearing.advance()
-      if hearing.heard().last() is some(word) { heard.push(word) }
+      if hearing.words_so_far().last() is some(word) { spoken.push(word) }
     }
 
     hearing.interrupt()
   }
 
   expect hearing.outcome is not none
-  expect hearing.transcript.flat_map(line => line.words) == heard
+  expect hearing.transcript.flat_map(line => line.words) == spoken
 }
 
 // Presses at random seldom land on a concession, so most of these aim for one.

@@ -4,7 +4,7 @@ import ../rules/answers { Answer }
 import ../rules/clauses { join_words }
 import ../rules/disputes { Move, Round }
 import ../rules/hearing { Hearing }
-import ../rules/repeats { heard_in }
+import ../rules/repeats { heard_speeches }
 import ../rules/rival { next_speech }
 import ../rules/transcript { Line }
 import ./quarrels { Quarrel }
@@ -15,7 +15,7 @@ import ./rulings { AnswerKey, split_reaction }
 fn cut_and_answer(edit hearing: Hearing, answer: Answer, is_cue: fn(Str, Int) -> Bool) -> Text {
   while hearing.speaker == :player { hearing.advance() }
   speech = next_speech(hearing.dispute, hearing.transcript)
-  while not is_cue(join_words(hearing.heard()), speech.size - hearing.spoken) {
+  while not is_cue(join_words(hearing.words_so_far()), speech.size - hearing.spoken) {
     expect hearing.spoken < speech.size
     hearing.advance()
   }
@@ -83,7 +83,7 @@ test "cut at any word, a speech counts as heard just when a reader could tell wh
     speech = prefaces[at % prefaces.size].words + recipe.slots.flat_map(slot => slot[0].words)
     for count in 1..=speech.size {
       line = Line { speaker: :rival, words: speech[..count], is_cut_off: count < speech.size }
-      heard = heard_in(dispute, [line]).map(it => join_words(it.slots[0][0].words))
+      heard = heard_speeches(dispute, [line]).map(it => join_words(it.slots[0][0].words))
       expect (line.text(), heard.first())
         == (line.text(), recognize(openings, join_words(line.words)))
     }

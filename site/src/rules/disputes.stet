@@ -75,10 +75,10 @@ pub fn Dispute.oil_left(self, transcript: [Line]) -> Int {
 pub fn Dispute.outcome(self, transcript: [Line]) -> Outcome? {
   spec record = Record(@phrasebook(), transcript)
   spec is_disgraced = record.meanings.count(it => it is some(:accuses)) >= 2
-  spec is_all_heard = every point in @demands { record.holds(point) }
+  spec all_demands_stand = every point in @demands { record.holds(point) }
   claim (result is some(:disgraced)) == is_disgraced
-  claim (result is some(:won)) == (is_all_heard and not is_disgraced)
-  claim (result is none) == (@oil_left(transcript) > 0 and not is_all_heard and not is_disgraced)
+  claim (result is some(:won)) == (all_demands_stand and not is_disgraced)
+  claim (result is none) == (@oil_left(transcript) > 0 and not all_demands_stand and not is_disgraced)
 
   @record(transcript).outcome(@demands, @oil_left(transcript))
 }

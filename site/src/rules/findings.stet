@@ -5,7 +5,7 @@ import ./judge { Record }
 pub type Finding =
   | binding(Point, line: Int)
   | withdrawn(Point, line: Int)
-  | unheard(Point)
+  | never_conceded(Point)
   | accused(line: Int)
 
 pub fn findings_of(record: Record, demands: [Point]) -> List<Finding> {
@@ -39,13 +39,13 @@ fn finding_on(point: Point, record: Record) -> Finding {
   if record.evidence(point) is some(line) { return :binding(point, line) }
   match record.meanings.find_last_where(it => it == some(:retracts(point))) {
     some(line) => :withdrawn(point, line)
-    none => :unheard(point)
+    none => :never_conceded(point)
   }
 }
 
 pub spec fn point_of(finding: Finding) -> Point? {
   match finding {
-    :binding(point, _) | :withdrawn(point, _) | :unheard(point) => point
+    :binding(point, _) | :withdrawn(point, _) | :never_conceded(point) => point
     :accused(_) => none
   }
 }
@@ -58,7 +58,7 @@ pub spec fn is_supported(finding: Finding, record: Record) -> Bool {
       and meanings[line] == some(:retracts(point))
       and not record.holds(point)
       and not meanings[line + 1..].has(some(:retracts(point)))
-    :unheard(point) => every meaning in meanings { meaning != some(:concedes(point)) }
+    :never_conceded(point) => every meaning in meanings { meaning != some(:concedes(point)) }
     :accused(line) => 0 <= line < meanings.size and meanings[line] is some(:accuses)
   }
 }

@@ -87,14 +87,14 @@ pub fn Hearing.new(take dispute: Dispute, complaint: Str) -> Hearing {
 }
 
 // The words of the current turn that have been spoken so far.
-pub fn Hearing.heard(self) -> [Text] {
+pub fn Hearing.words_so_far(self) -> [Text] {
   claim result.size == @spoken and every i, word in result { word == @speech[i] }
 
   @speech[..@spoken]
 }
 
 pub spec fn Hearing.all_words(self) -> [Text] {
-  @transcript.flat_map(line => line.words) + @heard()
+  @transcript.flat_map(line => line.words) + @words_so_far()
 }
 
 pub fn Hearing.can_interrupt(self) -> Bool { @speaker == :rival and @spoken > 0 }
@@ -157,7 +157,7 @@ pub fn Hearing.choose(edit self, answer: Answer) {
 pub fn Hearing.advance(edit self) {
   // Each word that's spoken is kept, and no other.
   claim if old @outcome is none and old @spoken < old @speech.size {
-    @heard() == old @heard() + [old @speech[@spoken]] and @transcript == old @transcript
+    @words_so_far() == old @words_so_far() + [old @speech[@spoken]] and @transcript == old @transcript
   } else {
     @all_words() == old @all_words()
   }
@@ -192,7 +192,7 @@ pub fn Hearing.interrupt(edit self) {
       and @transcript[..old @transcript.size] == old @transcript
       and @transcript.last() is some(line)
       and line.speaker == :rival
-      and line.words == old @heard()
+      and line.words == old @words_so_far()
       and line.words + @swallowed == old @speech
       and line.is_cut_off == not @swallowed.is_empty()
       and @spoken == 0
@@ -211,7 +211,7 @@ fn Hearing.end_turn(edit self) {
   proved require @outcome is none and not @is_waiting
   proved require @speaker == :rival or @spoken == @speech.size
 
-  line = Line { speaker: @speaker, words: @heard(), is_cut_off: @spoken < @speech.size }
+  line = Line { speaker: @speaker, words: @words_so_far(), is_cut_off: @spoken < @speech.size }
   @transcript.push(line)
   if @speaker == :rival {
     @swallowed = @speech[@spoken..]

@@ -7,7 +7,7 @@ import ./recipes { Recipe }
 import ./transcript { Line }
 
 // A speech has been heard once enough of it was spoken to tell it from all the rival's others.
-pub fn heard_in(dispute: Dispute, transcript: [Line]) -> List<Recipe> {
+pub fn heard_speeches(dispute: Dispute, transcript: [Line]) -> List<Recipe> {
   claim every recipe: Recipe {
     result.has(recipe) == any line in transcript {
       said = after_preface(dispute.phrasebook(), line.words)

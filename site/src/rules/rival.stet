@@ -7,7 +7,7 @@ import ./disputes { Dispute, Move }
 import ./judge { Record }
 import ./prefaces
 import ./recipes { Recipe, pick, retraction }
-import ./repeats { heard_in }
+import ./repeats { heard_speeches }
 import ./transcript { Line, dice, last_rival_line, rival_turns }
 
 type Aim = argue(Point) | retract(Point) | digress | bluster | accuse
@@ -47,7 +47,7 @@ fn choose_recipe(dispute: Dispute, transcript: [Line], edit rng: Rng) -> Recipe 
   claim waits_its_turn(result, dispute, transcript)
   claim never panics
 
-  (record, heard) = (dispute.record(transcript), heard_in(dispute, transcript))
+  (record, heard) = (dispute.record(transcript), heard_speeches(dispute, transcript))
   move = next_move(dispute, transcript)
   aim = choose_aim(move, at_issue(move, dispute, transcript), dispute, record, heard, edit rng)
   recipes = recipes_for(dispute, aim)
@@ -125,7 +125,7 @@ spec fn is_fitting_recipe(recipe: Recipe, dispute: Dispute, transcript: [Line]) 
 
 // A speech is heard again only once all those that would fit have been heard.
 spec fn waits_its_turn(recipe: Recipe, dispute: Dispute, transcript: [Line]) -> Bool {
-  heard = heard_in(dispute, transcript)
+  heard = heard_speeches(dispute, transcript)
   not heard.has(recipe) or every other: Recipe {
     if is_fitting_recipe(other, dispute, transcript) { heard.has(other) }
   }

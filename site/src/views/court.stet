@@ -31,7 +31,7 @@ pub view Court(hearing: Hearing) {
 // The rival's last line stays up, with its ruling, until the next one begins.
 view RivalCaption(hearing: Hearing, record: Record) {
   last = if hearing.can_interrupt() { none } else { last_rival_line(hearing.transcript) }
-  so_far: [Text] = if hearing.speaker == :rival { hearing.heard() } else { [] }
+  so_far: [Text] = if hearing.speaker == :rival { hearing.words_so_far() } else { [] }
   words = if last is some(at) { hearing.transcript[at].words[..] } else { so_far }
 
   <p class="speech">
@@ -56,7 +56,7 @@ view PlayerCaption(hearing: Hearing) {
   ended: read Line? = if hearing.speaker == :rival { hearing.transcript.last() } else { none }
 
   <p class="retort" class.opening={last_rival_line(hearing.transcript) is none}>
-    <Words words={if ended is some(line) { line.words[..] } else { hearing.heard() }}/>
+    <Words words={if ended is some(line) { line.words[..] } else { hearing.words_so_far() }}/>
     if ended is some(line) { {line.ending()} }
   </p>
 }

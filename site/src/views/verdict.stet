@@ -77,7 +77,7 @@ view Reason(finding: Finding, lines: [Line], spent: [Point]) {
       match finding {
         :binding(point, _) => "{game.quarrel.rival} {point.gist}."
         :withdrawn(point, _) => "The {point.kind.name} about {point.subject} was taken back."
-        :unheard(point) => "I heard no {point.kind.name} about {point.subject}."
+        :never_conceded(point) => "I heard no {point.kind.name} about {point.subject}."
         :accused(_) => "You stand accused."
       }
     </b>

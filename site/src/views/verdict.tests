@@ -41,7 +41,7 @@ test "the same complaint and presses bring the same six lines, and three stars" 
   expect tab.count(css(".honors .earned")) == 3
 }
 
-test "a verdict against the player says what was never heard" {
+test "a verdict against the player says what was never conceded" {
   tab = begin_hearing()
   expect play(tab, ["my goat", "opened your", "cabbages are", "admired your"]).size == 10
   expect tab.texts(css(".decree")) == ["The judge finds for Farmer Burdock."]
