@@ -76,8 +76,8 @@ def catch_or_stop(tab, concessions):
     while tab.is_rival_speaking():
         _, has_begun, said = tab.text(".said").replace("?", "!").rpartition("! ")
         is_hopeless = has_begun and not any(it.startswith(said) for it in concessions)
-        is_opening = said.startswith("Forget")
-        tab.click("Interrupt!" if said in concessions or is_hopeless and not is_opening else "Next word")
+        is_in_preface = said.startswith("Forget")
+        tab.click("Interrupt!" if said in concessions or is_hopeless and not is_in_preface else "Next word")
 
 
 def test_every_line_fits(tab):

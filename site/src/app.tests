@@ -6,7 +6,7 @@ import ./helpers/steering { steer_to }
 
 with test_tabs
 
-test "the heron's opening complaint isn't put in the rival's mouth" {
+test "the heron's complaint isn't put in the rival's mouth" {
   tab = begin_hearing()
   wait(1400ms)
   expect tab.texts(css(".retort .word")).size == 4

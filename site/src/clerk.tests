@@ -1,7 +1,7 @@
 // A plain model of the judge, for tests to compare the game with. The clerk reads the rival's lines
 // as they're printed, looks them up in the answer key, and calls none of the game's rules.
 import ./disputes/quarrels { Quarrel }
-import ./disputes/rulings { AnswerKey, split_reaction, without_ending }
+import ./disputes/rulings { AnswerKey, split_preface, without_ending }
 import ./rules/answers { Answer }
 import ./rules/clauses { Meaning, Point }
 import ./rules/disputes { Move, Round }
@@ -58,8 +58,8 @@ pub fn Clerk.near_miss(self, text: Str, swallowed: [Text]) -> NearMiss? {
   line = without_ending(text)
   if @key.ruling_on(line) is some(:concedes(_)) { return none }
 
-  (opening, speech) = split_reaction(plain_words("{line} {swallowed.join(" ")}").join(" "))
-  ended = plain_words(line).size - plain_words(opening).size
+  (preface, speech) = split_preface(plain_words("{line} {swallowed.join(" ")}").join(" "))
+  ended = plain_words(line).size - plain_words(preface).size
   var chances = List<(Text, Int)>()
   for statement, ruling in @key.statements {
     if ruling is :concedes(_) and "{speech} ".starts_with("{statement.replace(",", "")} ") {
@@ -85,7 +85,7 @@ pub fn Clerk.unspent(self) -> List<Point> { @keepsakes().filter(point => not @sp
 pub fn Clerk.read_back(edit self) -> Text {
   point = copy @unspent()[0]
   cited = @entries.last_where(entry => entry.ruling == some(:concedes(point))) else never
-  statement = split_reaction(without_ending(cited.text)).1
+  statement = split_preface(without_ending(cited.text)).1
   line = "You said yourself, “{statement}”."
   @spent.push(point)
   line

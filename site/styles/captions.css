@@ -13,7 +13,7 @@
 
 .retort { color: var(--jade); font-style: italic }
 
-.retort:not(.opening) {
+.retort:not(.complaint) {
   position: absolute;
   bottom: -0.4em;
   font-size: max(1.05rem, 2.6cqw);

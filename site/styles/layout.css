@@ -90,8 +90,8 @@ main > aside, main > .briefing { grid-area: side }
 
   .court .speech { grid-area: speech; min-height: 4lh; margin-bottom: 6px; font-size: clamp(17px, 5.2cqw, 1.3rem) }
   .court .swallowed s { font-size: max(16px, 0.8em) }
-  .court .retort.opening { grid-area: speech; font-size: 1.2rem }
-  .court .retort:not(.opening) { position: static; grid-area: retort; font-size: 1rem }
+  .court .retort.complaint { grid-area: speech; font-size: 1.2rem }
+  .court .retort:not(.complaint) { position: static; grid-area: retort; font-size: 1rem }
   .court .bench { position: static; grid-area: ruling; align-self: center; width: auto; translate: none }
 
   /* A stamp that's askew, or that comes down from above, would cover the words. */
@@ -103,7 +103,7 @@ main > aside, main > .briefing { grid-area: side }
   .court #interrupt { max-width: none; font-size: 1.3rem }
 
   /* An appeal keeps room for a quotation of two lines, and for the answers' forecasts. */
-  .court.appeal .retort:not(.opening) { align-self: center; line-height: 1.1 }
+  .court.appeal .retort:not(.complaint) { align-self: center; line-height: 1.1 }
   .court.appeal .captions { grid-template-rows: 1fr minmax(2.3rem, auto) minmax(2.4rem, auto) }
   .court.appeal .controls .big { height: auto; min-height: 52px }
   .court .choices { gap: 4px; max-width: none }

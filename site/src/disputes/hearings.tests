@@ -9,7 +9,7 @@ import ../rules/honors { Honor }
 import ../rules/quotations { unspent_keepsakes }
 import ../rules/temper { temper }
 import ./quarrels { Quarrel }
-import ./rulings { split_reaction }
+import ./rulings { split_preface }
 
 test "any presses lead to a verdict, on a transcript of just what was spoken" (
   quarrel: Quarrel,
@@ -55,7 +55,7 @@ fn whole_speech(hearing: Hearing) -> List<Text> {
   polite.transcript[hearing.transcript.size].words
 }
 
-fn fitting_reactions(clerk: Clerk) -> List<Text> {
+fn fitting_prefaces(clerk: Clerk) -> List<Text> {
   last = clerk.entries.last() else return ["Listen well, bird!", "Hear me, Judge!"]
   if last.ruling is some(:concedes(point)) {
     return ["Never mind", "Wait! Forget", "Enough about"].map(it => "{it} {point.subject}!")
@@ -68,7 +68,7 @@ fn fitting_reactions(clerk: Clerk) -> List<Text> {
 // Wherever it's cut, a speech neither retracts what doesn't stand nor offers a demand that does.
 // The first one offers the prize.
 fn check_speech(clerk: Clerk, speech: [Text], cuts: [Meaning?]) {
-  expect fitting_reactions(clerk).has(split_reaction(join_words(speech)).0)
+  expect fitting_prefaces(clerk).has(split_preface(join_words(speech)).0)
   expect cuts.last() is some(some(_))
   if clerk.entries.is_empty() { expect cuts.has(some(:concedes(clerk.demands[0]))) }
   for ruling in cuts {
@@ -116,13 +116,13 @@ fn check_record(clerk: Clerk, hearing: Hearing) {
 test "after every line, the rival and the judge agree with a clerk who reads the transcript" (
   quarrel: Quarrel,
   round: Round,
-  opening: u8,
+  complaint: u8,
   presses: List<Press>,
   habit: Press,
   answers: [Answer; 11],
 ) {
   dispute = quarrel.dispute(round)
-  var hearing = Hearing(dispute, dispute.complaints[Int(opening) % dispute.complaints.size])
+  var hearing = Hearing(dispute, dispute.complaints[Int(complaint) % dispute.complaints.size])
   var clerk = Clerk(quarrel, round), misses: List<NearMiss?> = [none]
   expect dispute.demands == clerk.demands
   loop {

@@ -111,9 +111,9 @@ test "an appeal adds two arguments for each demand, and one of them concedes onl
   (first, appeal) = (quarrel.dispute(), quarrel.dispute(:appeal))
   added = appeal.arguments.filter(recipe => not first.arguments.has(recipe))
   for point in first.demands {
-    openings = added.filter(recipe => recipe.risks(point)).map(recipe => recipe.slots[0][0].role)
-    expect openings.size == 2
-    expect openings.any(role => role is :main(:refuses | :denies | :insults))
+    main_roles = added.filter(recipe => recipe.risks(point)).map(recipe => recipe.slots[0][0].role)
+    expect main_roles.size == 2
+    expect main_roles.any(role => role is :main(:refuses | :denies | :insults))
   }
 }
 

@@ -8,10 +8,10 @@ import ../rules/repeats { heard_speeches }
 import ../rules/rival { next_speech }
 import ../rules/transcript { Line }
 import ./quarrels { Quarrel }
-import ./rulings { AnswerKey, split_reaction }
+import ./rulings { AnswerKey, split_preface }
 
 // Cuts the rival's next speech once `is_cue` holds of what's been said and what's left, and gives
-// the answer, or else prods. Returns all that the rival meant to say, after the exclamation.
+// the answer, or else prods. Returns all that the rival meant to say, after the preface.
 fn cut_and_answer(edit hearing: Hearing, answer: Answer, is_cue: fn(Str, Int) -> Bool) -> Text {
   while hearing.speaker == :player { hearing.advance() }
   speech = next_speech(hearing.dispute, hearing.transcript)
@@ -22,13 +22,13 @@ fn cut_and_answer(edit hearing: Hearing, answer: Answer, is_cue: fn(Str, Int) ->
 
   hearing.interrupt()
   hearing.choose(if hearing.can_choose(answer) { answer } else { :prod })
-  split_reaction(join_words(speech)).1
+  split_preface(join_words(speech)).1
 }
 
 // Twice over, catches a demand, flatters, and stops the accusation at its cue.
-fn two_accusations(quarrel: Quarrel, opening: Int, is_cue: fn(Str, Int) -> Bool) -> List<Text> {
+fn two_accusations(quarrel: Quarrel, complaint: Int, is_cue: fn(Str, Int) -> Bool) -> List<Text> {
   (dispute, key) = (quarrel.dispute(:appeal), AnswerKey(quarrel, :appeal))
-  var hearing = Hearing(dispute, dispute.complaints[opening]), accusations = List<Text>()
+  var hearing = Hearing(dispute, dispute.complaints[complaint]), accusations = List<Text>()
   for _ in 0..2 {
     _ = cut_and_answer(
       edit hearing,
@@ -57,17 +57,17 @@ fn starts_with_words(text: Str, start: Str) -> Bool {
   "{text} ".starts_with("{start} ") or text.starts_with("{start},")
 }
 
-// Each speech is known by its opening, which is a statement in the key that goes on from no other.
-fn openings_in(key: AnswerKey) -> List<Text> {
+// A speech is known by its main clause, which is a statement in the key that goes on from no other.
+fn main_clauses_in(key: AnswerKey) -> List<Text> {
   all = key.statements.keys()
   all.filter(statement => all.count(start => starts_with_words(statement, start)) == 1)
 }
 
 // The speech that a reader would know this line for, if there's just one that it could be.
-fn recognize(openings: [Text], line: Str) -> Text? {
-  (exclamation, said) = split_reaction(line)
-  if exclamation == "" { return none }
-  [only] = openings.filter(it => starts_with_words(it, said) or starts_with_words(said, it))
+fn recognize(main_clauses: [Text], line: Str) -> Text? {
+  (preface, said) = split_preface(line)
+  if preface == "" { return none }
+  [only] = main_clauses.filter(it => starts_with_words(it, said) or starts_with_words(said, it))
     else return none
   only
 }
@@ -75,8 +75,8 @@ fn recognize(openings: [Text], line: Str) -> Text? {
 test "cut at any word, a speech counts as heard just when a reader could tell which it is" {
   (quarrel, round) = (each(Quarrel.all), each(Round.all))
   (dispute, key) = (quarrel.dispute(round), AnswerKey(quarrel, round))
-  (recipes, openings) = (dispute.recipes(), openings_in(key))
-  expect openings.size == recipes.size
+  (recipes, main_clauses) = (dispute.recipes(), main_clauses_in(key))
+  expect main_clauses.size == recipes.size
   prefaces = dispute.phrasebook().filter(clause => clause.role is :preface)
   for at in 0..max(prefaces.size, recipes.size) {
     recipe = recipes[at % recipes.size]
@@ -85,20 +85,20 @@ test "cut at any word, a speech counts as heard just when a reader could tell wh
       line = Line { speaker: :rival, words: speech[..count], is_cut_off: count < speech.size }
       heard = heard_speeches(dispute, [line]).map(it => join_words(it.slots[0][0].words))
       expect (line.text(), heard.first())
-        == (line.text(), recognize(openings, join_words(line.words)))
+        == (line.text(), recognize(main_clauses, join_words(line.words)))
     }
   }
 }
 
 // The move that a speech makes, and whether the rival may make it now, by the answer key.
-fn move_of(opening: Str, clerk: Clerk) -> (Move, Bool) {
+fn move_of(main_clause: Str, clerk: Clerk) -> (Move, Bool) {
   for statement, ruling in clerk.key.statements {
-    if not starts_with_words(statement, opening) or ruling is not :concedes(point) { continue }
+    if not starts_with_words(statement, main_clause) or ruling is not :concedes(point) { continue }
     if not clerk.demands.has(point) { return (:digress, true) }
     return (:argue, not clerk.standing.has(point))
   }
 
-  match clerk.key.statements[opening] {
+  match clerk.key.statements[main_clause] {
     :retracts(point) if clerk.round is :first => (:retract, clerk.standing.has(point))
     :retracts(point) => (:retract, clerk.entries.last()?.ruling == some(:concedes(point)))
     :accuses => (:accuse, true)
@@ -118,7 +118,7 @@ test "no speech is heard again while another that suits the move is unheard" (
   dispute = quarrel.dispute(round)
   var hearing = Hearing(dispute, dispute.complaints[Int(complaint) % dispute.complaints.size])
   var clerk = Clerk(quarrel, round), heard = List<Text>()
-  openings = openings_in(clerk.key)
+  main_clauses = main_clauses_in(clerk.key)
   for turn in turns {
     if clerk.outcome() is not none { break }
     speech = cut_and_answer(edit hearing, turn.answer, (said, left) => {
@@ -126,13 +126,13 @@ test "no speech is heard again while another that suits the move is unheard" (
       said != "" and (is_caught or left <= turn.words_left % 12)
     })
 
-    opening = openings.first_where(it => starts_with_words(speech, it)) else never
-    (move, _) = move_of(opening, clerk)
-    unheard = openings.filter(it => not heard.has(it) and move_of(it, clerk) == (move, true))
-    if heard.has(opening) { expect (opening, unheard) == (opening, []) }
+    main_clause = main_clauses.first_where(it => starts_with_words(speech, it)) else never
+    (move, _) = move_of(main_clause, clerk)
+    unheard = main_clauses.filter(it => not heard.has(it) and move_of(it, clerk) == (move, true))
+    if heard.has(main_clause) { expect (main_clause, unheard) == (main_clause, []) }
 
     line = hearing.transcript.last() else never
-    if recognize(openings, join_words(line.words)) is some(told) { heard.push(told) }
+    if recognize(main_clauses, join_words(line.words)) is some(told) { heard.push(told) }
     clerk.note(line.text())
   }
 }

@@ -69,7 +69,7 @@ fn read_heading(heading: Str) -> Meaning {
 }
 
 // The line is one of the rival's, without the mark that ends it.
-pub fn AnswerKey.ruling_on(self, line: Str) -> Meaning? { @statements.get(split_reaction(line).1) }
+pub fn AnswerKey.ruling_on(self, line: Str) -> Meaning? { @statements.get(split_preface(line).1) }
 
 // How a line that counts for nothing is filed, or none if it needn't be. One that goes on from a
 // statement is filed as just the words that follow, such as "…when the river".
@@ -96,14 +96,14 @@ pub fn AnswerKey.point_about(self, subject: Str) -> Point {
   panic("nothing in the key has that subject")
 }
 
-// A speech opens with an exclamation or a question, and the rest is its statement.
-pub fn split_reaction(line: Str) -> (Str, Str) {
+// A preface ends at the last "!" or "?" of a line that has no ending, and the rest is a statement.
+pub fn split_preface(line: Str) -> (Str, Str) {
   end = line.bytes.find_last_where(byte => byte is '!' | '?') else return ("", line)
   (line[..end + 1], line[end + 1..].trim())
 }
 
-expect split_reaction("Wait! Forget us! I love") == ("Wait! Forget us!", "I love")
-expect split_reaction("Now, where was I?") == ("Now, where was I?", "")
+expect split_preface("Wait! Forget us! I love") == ("Wait! Forget us!", "I love")
+expect split_preface("Now, where was I?") == ("Now, where was I?", "")
 
 // One of the rival's lines, less the mark that says whether it was cut off or finished.
 pub fn without_ending(line: Str) -> Str {

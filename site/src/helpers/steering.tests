@@ -3,7 +3,7 @@
 import random
 import test_tabs { BrowserTab, css }
 import ../disputes/quarrels { Quarrel }
-import ../disputes/rulings { split_reaction, without_ending }
+import ../disputes/rulings { split_preface, without_ending }
 import ../rules/answers { Answer }
 import ../rules/clauses { Clause, join_words }
 import ../rules/disputes { Round }
@@ -46,7 +46,7 @@ fn rehearse(
       if rng.below(2) == 0 { count = first_concession(phrasebook, speech) else count }
 
       // An argument seldom comes again once it's been heard, so every other rehearsal stops them
-      // all in their opening exclamations.
+      // all in their prefaces.
       if attempt % 2 == 1
           and first_concession(phrasebook, speech) is some(cut)
           and understand(phrasebook, speech[..cut]) is some(:concedes(point))
@@ -122,12 +122,12 @@ pub fn play_line(tab: BrowserTab, quarrel: Quarrel, round: Round, line: Str, res
     tab,
     understudy(tab, quarrel, round),
     [:prod, :flatter],
-    (_, speech) => split_reaction(speech).1 == "{said}{rest}",
+    (_, speech) => split_preface(speech).1 == "{said}{rest}",
   )
   ask_until(tab, said)
   tab.press(if rest.is_empty() { "n" } else { "space" })
   shown = caption(tab)
-  expect split_reaction(without_ending(shown)).1 == said and shown.ends_with(line)
+  expect split_preface(without_ending(shown)).1 == said and shown.ends_with(line)
 
   hurry_to_verdict(tab)
   row = ".minutes li:nth-child({reached.transcript.size + 1})"

@@ -1,7 +1,7 @@
 // A hearing on a phone, played by touch.
 import test_tabs { BrowserTab, css, wait }
 import ../clerk { Clerk }
-import ../disputes/rulings { split_reaction }
+import ../disputes/rulings { split_preface }
 import ../helpers/measuring { check_fit, every_phone, phones, short_phones }
 import ../helpers/playing { cut_short, wait_until }
 import ../helpers/reading {
@@ -55,7 +55,7 @@ fn play_by_touch(tab: BrowserTab, screen: Screen, round: Round) -> Set<Answer> {
     while is_rival_speaking(tab) {
       check_fit(tab, screen)
       is_cue = clerk.key.ruling_on(caption(tab)) is some(:concedes(_))
-        or ["My foolish", "What I", "My kind"].has(split_reaction(caption(tab)).1)
+        or ["My foolish", "What I", "My kind"].has(split_preface(caption(tab)).1)
       tab.tap(if is_cue { "Interrupt!" } else { "Next word" })
     }
 

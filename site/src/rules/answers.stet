@@ -45,7 +45,7 @@ pub fn Answer.words(self, dispute: Dispute, transcript: [Line]) -> List<Text>? {
   }
 }
 
-// Returns none for a line that's no answer, such as her opening complaint.
+// Returns none for a line that's no answer, such as her complaint.
 pub fn answer_in(words: [Text]) -> Answer? {
   if is_quotation(words) { return :read_back }
   if prods.choices.has(words) { return :prod }

@@ -50,14 +50,14 @@ pub fn Dispute.full_lamp(self) -> Int { @plan.drops() }
 // Every clause that the rival could say, which is all the language that the judge needs.
 pub fn Dispute.phrasebook(self) -> List<Clause> {
   body = @recipes().flat_map(recipe => recipe.slots.flat_map(slot => slot))
-  var openers = prefaces.to_begin + prefaces.after_finishing + prefaces.after_a_cut
+  var all_prefaces = prefaces.to_begin + prefaces.after_finishing + prefaces.after_a_cut
   for clause in body {
     if clause.role is :main(:concedes(point)) | :twist(:concedes(point)) {
-      openers.append(prefaces.after_conceding(point))
+      all_prefaces.append(prefaces.after_conceding(point))
     }
   }
 
-  openers + body + conditions.come_true
+  all_prefaces + body + conditions.come_true
 }
 
 pub fn Dispute.recipes(self) -> List<Recipe> {
@@ -78,7 +78,8 @@ pub fn Dispute.outcome(self, transcript: [Line]) -> Outcome? {
   spec all_demands_stand = every point in @demands { record.holds(point) }
   claim (result is some(:disgraced)) == is_disgraced
   claim (result is some(:won)) == (all_demands_stand and not is_disgraced)
-  claim (result is none) == (@oil_left(transcript) > 0 and not all_demands_stand and not is_disgraced)
+  claim (result is none)
+    == (@oil_left(transcript) > 0 and not all_demands_stand and not is_disgraced)
 
   @record(transcript).outcome(@demands, @oil_left(transcript))
 }

@@ -35,7 +35,7 @@ pub fn parse(phrasebook: [Clause], words: [Text]) -> List<Clause>? {
     // The clauses so far spell out exactly the words that have been used.
     invariant 0 <= used <= words.size and words_of(clauses) == words[..used]
 
-    clause = try longest_opening(phrasebook, words[used..])
+    clause = try leading_clause(phrasebook, words[used..])
     used += clause.words.size
     clauses.push(clause)
   }
@@ -43,11 +43,11 @@ pub fn parse(phrasebook: [Clause], words: [Text]) -> List<Clause>? {
   clauses
 }
 
-fn longest_opening(phrasebook: [Clause], words: [Text]) -> Clause? {
-  phrasebook.filter(clause => opens(clause, words)).max_by(clause => clause.words.size)
+fn leading_clause(phrasebook: [Clause], words: [Text]) -> Clause? {
+  phrasebook.filter(clause => is_at_start(clause, words)).max_by(clause => clause.words.size)
 }
 
-pub fn opens(clause: Clause, words: [Text]) -> Bool {
+pub fn is_at_start(clause: Clause, words: [Text]) -> Bool {
   0 < clause.words.size <= words.size and words[..clause.words.size] == clause.words
 }
 

@@ -157,7 +157,8 @@ pub fn Hearing.choose(edit self, answer: Answer) {
 pub fn Hearing.advance(edit self) {
   // Each word that's spoken is kept, and no other.
   claim if old @outcome is none and old @spoken < old @speech.size {
-    @words_so_far() == old @words_so_far() + [old @speech[@spoken]] and @transcript == old @transcript
+    @words_so_far() == old @words_so_far() + [old @speech[@spoken]]
+      and @transcript == old @transcript
   } else {
     @all_words() == old @all_words()
   }

@@ -24,7 +24,7 @@ fn honors_for(dispute: Dispute, complaint: Str, lapses: [Int]) -> List<Honor> {
   Honor.all.filter(honor => honor.is_earned(dispute, hearing.transcript))
 }
 
-test "a perfect player earns every star, in every dispute and from every opening" {
+test "a perfect player earns every star, in every dispute and from every complaint" {
   dispute = each(Quarrel.all).dispute()
   for complaint in dispute.complaints { expect honors_for(dispute, complaint, []) == Honor.all }
 }

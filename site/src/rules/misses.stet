@@ -23,7 +23,7 @@ spec fn is_best_cut(phrasebook: [Clause], speech: [Text], ended: Int, best: Int)
 }
 
 // The statement's first `size` words are prefaces, and its main clause comes next.
-spec fn is_opening(phrasebook: [Clause], statement: [Text], size: Int) -> Bool {
+spec fn is_preface_size(phrasebook: [Clause], statement: [Text], size: Int) -> Bool {
   parse(phrasebook, statement) is some(clauses) and any main in 0..clauses.size {
     (every clause in clauses[..main] { clause.role is :preface })
       and clauses[main].role is :main(_)
@@ -36,7 +36,7 @@ pub spec fn Miss.is_true_of(self, phrasebook: [Clause], speech: [Text], ended: I
   @words_off >= 1 and match @concession {
     some(span) => span.to == ended - @words_off
       and is_best_cut(phrasebook, speech, ended, span.to)
-      and is_opening(phrasebook, speech[..span.to], span.from)
+      and is_preface_size(phrasebook, speech[..span.to], span.from)
     none => is_best_cut(phrasebook, speech, ended, ended + @words_off)
   }
 }
@@ -55,7 +55,7 @@ pub fn miss_in(phrasebook: [Clause], speech: [Text], ended: Size) -> Miss? {
 
   // The transcript can't show words that were never spoken.
   if best > ended { return Miss { words_off: best - ended, concession: none } }
-  from = opening_size(phrasebook, speech[..best])
+  from = preface_size(phrasebook, speech[..best])
   Miss { words_off: ended - best, concession: Span { from, to: best } }
 }
 
@@ -91,10 +91,10 @@ fn best_cut(phrasebook: [Clause], speech: [Text], ended: Size) -> Int? {
   best
 }
 
-// How many of a statement's words are its opening exclamation.
-fn opening_size(phrasebook: [Clause], statement: [Text]) -> Int {
+// How many of a statement's words are its preface.
+fn preface_size(phrasebook: [Clause], statement: [Text]) -> Int {
   proved require understand(phrasebook, statement) is not none
-  claim is_opening(phrasebook, statement, result) and 0 <= result <= statement.size
+  claim is_preface_size(phrasebook, statement, result) and 0 <= result <= statement.size
 
   clauses = parse(phrasebook, statement) else never
   main = clauses.find_where(clause => clause.role is not :preface) else never

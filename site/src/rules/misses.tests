@@ -6,17 +6,17 @@ import ./clauses { join_words, split_words }
 import ./disputes { Dispute }
 
 // A bar in the script shows where the line ended. Returns the concession, and the words off.
-fn miss_for(dispute: Dispute, script: Str, opening: Str = "Hear me, Judge!") -> (Text, Int)? {
-  words = split_words("{opening} {script}")
+fn miss_for(dispute: Dispute, script: Str, preface: Str = "Hear me, Judge!") -> (Text, Int)? {
+  words = split_words("{preface} {script}")
   ended = words.find("|") else words.size
   speech = words.filter(word => word != "|")
   miss = try miss_in(dispute.phrasebook(), speech, ended)
   (miss.concession.map(span => join_words(speech[span.from..span.to])) else "", miss.words_off)
 }
 
-test "a concession begins after the opening exclamation, however long that is" {
-  opening = each("Let me finish!", "Wait! Forget the gate!", "Now, where was I?")
-  expect miss_for(goat.dispute, "I will give you my goat when | fish wear boots", opening: opening)
+test "a concession begins after the preface, however long that is" {
+  preface = each("Let me finish!", "Wait! Forget the gate!", "Now, where was I?")
+  expect miss_for(goat.dispute, "I will give you my goat when | fish wear boots", preface: preface)
     == some(("I will give you my goat", 1))
 }
 

@@ -1,5 +1,5 @@
-// The rival opens each speech by reacting to how the last one ended. These are all commands,
-// questions and exclamations, so that none of them is a statement.
+// Each of the rival's speeches starts with a preface, which goes by how the last one ended. None of
+// them is a statement, so a line that stops there counts for nothing.
 import ./clauses { Clause, Point }
 
 pub const to_begin = prefaces(["Listen well, bird!", "Hear me, Judge!"])

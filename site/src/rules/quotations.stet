@@ -81,17 +81,17 @@ fn is_quoted(phrasebook: [Clause], said: [Text], transcript: [Line]) -> Bool {
   transcript.any(line => line.speaker == :player and line.words == words)
 }
 
-// Quotes a statement without its opening exclamation.
+// Quotes a statement without its preface.
 fn quotation(phrasebook: [Clause], said: [Text]) -> List<Text>? {
   claim if understand(phrasebook, said) is not none { result is not none }
 
   // It's all the rest of the line, word for word, and only prefaces are left out.
   claim if result is some(words) {
     parse(phrasebook, said) is some(clauses) and any main in 0..clauses.size {
-      opening = words_of(clauses[..main])
+      preface = words_of(clauses[..main])
       (every clause in clauses[..main] { clause.role is :preface })
         and clauses[main].role is not :preface
-        and words == lead_in + in_quotation_marks(said[opening.size..])
+        and words == lead_in + in_quotation_marks(said[preface.size..])
     }
   }
 
@@ -111,8 +111,8 @@ fn in_quotation_marks(words: [Text]) -> List<Text> {
   }
 
   List.filled_by(words.size, at => {
-    opening = if at == 0 { "“" } else { "" }
-    closing = if at == words.size - 1 { "”" } else { "" }
-    "{opening}{words[at]}{closing}"
+    left_mark = if at == 0 { "“" } else { "" }
+    right_mark = if at == words.size - 1 { "”" } else { "" }
+    "{left_mark}{words[at]}{right_mark}"
   })
 }

@@ -14,9 +14,9 @@ fn next_quotation(transcript: [Line]) -> Text? {
   read_back(teapot.appeal, transcript).map(words => join_words(words))
 }
 
-test "a quotation leaves out the opening exclamation, and nothing else" {
-  opening = each("Let me finish!", "Wait! Forget the lid!", "Now, where was I?")
-  expect next_quotation([rival("{opening} You shall have my pearls when turnips grow")])
+test "a quotation leaves out the preface, and nothing else" {
+  preface = each("Let me finish!", "Wait! Forget the lid!", "Now, where was I?")
+  expect next_quotation([rival("{preface} You shall have my pearls when turnips grow")])
     == "You said yourself, “You shall have my pearls when turnips grow”"
 }
 

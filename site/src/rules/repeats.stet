@@ -2,7 +2,7 @@
 // only in their flourishes and twists count as one, so each is a recipe.
 import ./clauses { Clause }
 import ./disputes { Dispute }
-import ./grammar { opens }
+import ./grammar { is_at_start }
 import ./recipes { Recipe }
 import ./transcript { Line }
 
@@ -37,6 +37,7 @@ fn could_be(recipe: Recipe, said: [Text]) -> Bool {
 }
 
 fn after_preface(phrasebook: [Clause], words: [Text]) -> [Text] {
-  preface = phrasebook.first_where(it => it.role is :preface and opens(it, words)) else return words
+  preface =
+    phrasebook.first_where(it => it.role is :preface and is_at_start(it, words)) else return words
   words[preface.words.size..]
 }

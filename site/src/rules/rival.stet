@@ -31,7 +31,7 @@ pub fn next_speech(dispute: Dispute, transcript: [Line]) -> List<Text> {
 
   var rng = dice(transcript)
   recipe = choose_recipe(dispute, transcript, edit rng)
-  preface = pick(reactions(transcript, dispute.record(transcript)), edit rng)
+  preface = pick(fitting_prefaces(transcript, dispute.record(transcript)), edit rng)
   body = recipe.build(edit rng)
 
   // These are the preface, the recipe and the body that the claim says there are.
@@ -88,7 +88,7 @@ pub proof fn only_what_stands_is_retracted(
   }
 }
 
-// A speech opens by reacting to the rival's last line, and to no earlier one.
+// A preface goes by the rival's last line, and by no earlier one.
 spec fn is_fitting_preface(preface: Clause, dispute: Dispute, transcript: [Line]) -> Bool {
   if rival_turns(transcript) == 0 { return prefaces.to_begin.has(preface) }
   any last in 0..transcript.size {
@@ -242,7 +242,7 @@ fn freshest<T: Equal + Copy>(choices: [T], is_fresh: fn(T) -> Bool) -> List<T> {
 
 fn are_all_heard(recipes: [Recipe], heard: [Recipe]) -> Bool { recipes.all(it => heard.has(it)) }
 
-fn reactions(transcript: [Line], record: Record) -> List<Clause> {
+fn fitting_prefaces(transcript: [Line], record: Record) -> List<Clause> {
   last = last_rival_line(transcript) else return prefaces.to_begin
   if record.meanings[last] is some(:concedes(point)) { return prefaces.after_conceding(point) }
   if transcript[last].is_cut_off { prefaces.after_a_cut } else { prefaces.after_finishing }

@@ -1,6 +1,6 @@
 // Appeals, played in the page from their first speech to their verdict.
 import test_tabs { BrowserTab, css, wait }
-import ../disputes/rulings { AnswerKey, split_reaction, without_ending }
+import ../disputes/rulings { AnswerKey, split_preface, without_ending }
 import ../helpers/playing {
   ask_until, catch_speech, choose, cut_short, decree, let_finish, wait_until,
 }
@@ -97,7 +97,7 @@ test "reading back gets an argument at any temper, and two keepsakes to spare ea
   expect keepsakes.size == 3 and tab.texts(css(".unspent")) == ["3 unspent"]
 
   choose(tab, :read_back)
-  statement = split_reaction(without_ending(caught[0])).1
+  statement = split_preface(without_ending(caught[0])).1
   expect heron_says(tab) == "You said yourself, “{statement}”."
   expect tab.texts(css(".keepsakes li")) == ["{keepsakes[0]} Spent", keepsakes[1], keepsakes[2]]
   expect tab.texts(css(".unspent")) == ["2 unspent"]
@@ -187,12 +187,12 @@ test "four digressions that are each stopped at their third word are all differe
   for _ in 0..4 {
     choose(tab, :flatter)
     wait_until(() => is_rival_speaking(tab))
-    while split_reaction(caption(tab)) is ("", _)
-        or split_reaction(caption(tab)).1.words().list().size < 3 {
+    while split_preface(caption(tab)) is ("", _)
+        or split_preface(caption(tab)).1.words().list().size < 3 {
       tab.press("n")
     }
 
-    lines.push(split_reaction(cut_short(tab)).1)
+    lines.push(split_preface(cut_short(tab)).1)
   }
 
   expect lines.sorted() == ["At your birthday—", "I am a—", "I am truly—", "You have lovely—"]
@@ -215,7 +215,7 @@ test "a player who only prods, and never interrupts, hears nine different speech
   // Each line's main clause is the shortest statement that it starts with.
   statements = AnswerKey(:goat, :appeal).statements.keys()
   main_clauses = lines.filter_map(line => {
-    said = split_reaction(without_ending(line)).1
+    said = split_preface(without_ending(line)).1
     statements.filter(it => said.starts_with(it)).min_by(it => it.size)
   })
 

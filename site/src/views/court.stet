@@ -55,7 +55,7 @@ view PlayerCaption(hearing: Hearing) {
 
   ended: read Line? = if hearing.speaker == :rival { hearing.transcript.last() } else { none }
 
-  <p class="retort" class.opening={last_rival_line(hearing.transcript) is none}>
+  <p class="retort" class.complaint={last_rival_line(hearing.transcript) is none}>
     <Words words={if ended is some(line) { line.words[..] } else { hearing.words_so_far() }}/>
     if ended is some(line) { {line.ending()} }
   </p>
@@ -69,7 +69,7 @@ fn scene_of(hearing: Hearing, record: Record) -> Scene {
   }
 
   if last_rival_line(hearing.transcript) is some(at) {
-    (scene.player, scene.rival) = reactions(record.meanings[at], hearing.transcript[at].is_cut_off)
+    (scene.player, scene.rival) = poses(record.meanings[at], hearing.transcript[at].is_cut_off)
   }
 
   if hearing.spoken > 0 { scene.player = :talking(hearing.spoken) }
@@ -77,7 +77,7 @@ fn scene_of(hearing: Hearing, record: Record) -> Scene {
 }
 
 // How the player and the rival take a line.
-table reactions(meaning: Meaning?, is_cut_off: Bool) -> (Pose, Pose) {
+table poses(meaning: Meaning?, is_cut_off: Bool) -> (Pose, Pose) {
   some(:concedes(_))                   | _     => (:proud, :aghast)
   some(:accuses) or some(:retracts(_)) | _     => (:slumped, :proud)
   _                                    | true  => (:talking(1), :choked)

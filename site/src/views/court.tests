@@ -3,7 +3,7 @@
 import test_tabs { BrowserTab, css, wait }
 import ../clerk { Clerk, Entry, NearMiss }
 import ../disputes/quarrels { Quarrel }
-import ../disputes/rulings { split_reaction, without_ending }
+import ../disputes/rulings { split_preface, without_ending }
 import ../helpers/playing { wait_until }
 import ../helpers/reading {
   button_for, caption, heron_says, is_over, is_prize_with_heron, is_rival_speaking, is_waiting,
@@ -24,7 +24,7 @@ type Style = silent | hasty | trusting | wary
 fn Style.presses_at(self, clerk: Clerk, words: Str) -> Bool {
   if self is :silent { return false }
   if self is :hasty or clerk.key.ruling_on(words) is some(:concedes(_)) { return true }
-  start = split_reaction(words).1
+  start = split_preface(words).1
   self is :wary
     and clerk.key.statements.any((statement, _) => statement.starts_with(start))
     and not clerk.key.statements.any(
@@ -67,7 +67,7 @@ fn printed_ruling(entry: Entry, rival: Str) -> Text {
 // Whether the line and the words that fall from it make up a statement. Those lose their commas.
 fn is_whole_speech(clerk: Clerk, line: Str, swallowed: [Text]) -> Bool {
   speech = "{without_ending(line)} {swallowed.join(" ")}".trim().replace(",", "")
-  clerk.key.statements.keys().any(it => it.replace(",", "") == split_reaction(speech).1)
+  clerk.key.statements.keys().any(it => it.replace(",", "") == split_preface(speech).1)
 }
 
 // The heron's pose and the rival's, as they take a line that has just ended.
