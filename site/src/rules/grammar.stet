@@ -30,10 +30,22 @@ pub fn parse(phrasebook: [Clause], words: [Text]) -> List<Clause>? {
     every clause in found { phrasebook.has(clause) }
   }
 
+  // Each is the longest that fits where the one before it ended.
+  claim if result is some(found) {
+    every i, clause in found {
+      words_of(found[..i]).size <= words.size
+        and leading_clause(phrasebook, words[words_of(found[..i]).size..]) == clause
+    }
+  }
+
   var clauses = List<Clause>(), used = 0
   while used < words.size {
     // The clauses so far spell out exactly the words that have been used.
     invariant 0 <= used <= words.size and words_of(clauses) == words[..used]
+    invariant every i, earlier in clauses {
+      words_of(clauses[..i]).size <= words.size
+        and leading_clause(phrasebook, words[words_of(clauses[..i]).size..]) == earlier
+    }
 
     clause = try leading_clause(phrasebook, words[used..])
     used += clause.words.size
@@ -43,12 +55,47 @@ pub fn parse(phrasebook: [Clause], words: [Text]) -> List<Clause>? {
   clauses
 }
 
+// The statement's first `size` words are prefaces, and its main clause comes next.
+pub spec fn is_preface_size(phrasebook: [Clause], statement: [Text], size: Int) -> Bool {
+  parse(phrasebook, statement) is some(clauses) and any main in 0..clauses.size {
+    (every clause in clauses[..main] { clause.role is :preface })
+      and clauses[main].role is :main(_)
+      and size == words_of(clauses[..main]).size
+  }
+}
+
+// How many of a line's words are its preface. This reads no further than that, and doesn't go by
+// `parse`, since a line that stops inside a later clause has a preface too.
+pub fn preface_size(phrasebook: [Clause], words: [Text]) -> Int {
+  claim 0 <= result <= words.size
+  claim if understand(phrasebook, words) is not none { is_preface_size(phrasebook, words, result) }
+
+  var used = 0
+  while leading_clause(phrasebook, words[used..]) is some(clause) and clause.role is :preface {
+    // So far, `parse` would have found the same clauses.
+    invariant 0 <= used <= words.size
+      and if parse(phrasebook, words) is some(clauses) {
+        any count in 0..=clauses.size {
+          used == words_of(clauses[..count]).size
+            and every earlier in clauses[..count] { earlier.role is :preface }
+        }
+      }
+
+    used += clause.words.size
+  }
+
+  used
+}
+
 fn leading_clause(phrasebook: [Clause], words: [Text]) -> Clause? {
   phrasebook.filter(clause => is_at_start(clause, words)).max_by(clause => clause.words.size)
 }
 
-pub fn is_at_start(clause: Clause, words: [Text]) -> Bool {
-  0 < clause.words.size <= words.size and words[..clause.words.size] == clause.words
+fn is_at_start(clause: Clause, words: [Text]) -> Bool {
+  // The first word alone rules out most of a phrasebook, and is quicker to compare.
+  0 < clause.words.size <= words.size
+    and words[0] == clause.words[0]
+    and words[..clause.words.size] == clause.words
 }
 
 // Some clause has this meaning, and only flourishes come after it.

@@ -34,3 +34,14 @@ test "whole clauses mean nothing unless they make a statement" {
   expect hear("this very day I will give you my goat") is none
   expect hear("I will give you my goat I will give you my goat") is none
 }
+
+fn preface_in(text: Str) -> Int { preface_size(phrasebook, split_words(text)) }
+
+test preface_in {
+  "Let me finish! I will give you my goat" => 3
+  "Let me finish! I will give"             => 3
+  "Let me finish!"                         => 3
+  "Let me"                                 => 0
+  "I will give you my goat"                => 0
+  "I will give you my goat Let me finish!" => 0
+}

@@ -1,6 +1,6 @@
 // What the player nearly had. A cut is the number of words that it lets the rival say.
-import ./clauses { Clause, words_of }
-import ./grammar { parse, understand }
+import ./clauses { Clause }
+import ./grammar { is_preface_size, preface_size, understand }
 
 // How many words a line ended from its best cut, and which of its words are the concession. If it
 // ended too early, it has no such words.
@@ -19,15 +19,6 @@ spec fn is_best_cut(phrasebook: [Clause], speech: [Text], ended: Int, best: Int)
       (best - ended).abs() < (cut - ended).abs()
         or ((best - ended).abs() == (cut - ended).abs() and best <= cut)
     }
-  }
-}
-
-// The statement's first `size` words are prefaces, and its main clause comes next.
-spec fn is_preface_size(phrasebook: [Clause], statement: [Text], size: Int) -> Bool {
-  parse(phrasebook, statement) is some(clauses) and any main in 0..clauses.size {
-    (every clause in clauses[..main] { clause.role is :preface })
-      and clauses[main].role is :main(_)
-      and size == words_of(clauses[..main]).size
   }
 }
 
@@ -89,14 +80,4 @@ fn best_cut(phrasebook: [Clause], speech: [Text], ended: Size) -> Int? {
   }
 
   best
-}
-
-// How many of a statement's words are its preface.
-fn preface_size(phrasebook: [Clause], statement: [Text]) -> Int {
-  proved require understand(phrasebook, statement) is not none
-  claim is_preface_size(phrasebook, statement, result) and 0 <= result <= statement.size
-
-  clauses = parse(phrasebook, statement) else never
-  main = clauses.find_where(clause => clause.role is not :preface) else never
-  clauses[..main].flat_map(clause => clause.words).size
 }

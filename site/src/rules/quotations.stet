@@ -1,8 +1,8 @@
 // The heron spends a keepsake by reading it back. Nothing else keeps count: it's spent once the
 // transcript has her quoting a line that conceded it.
-import ./clauses { Clause, Point, words_of }
+import ./clauses { Clause, Point }
 import ./disputes { Dispute }
-import ./grammar { parse, understand }
+import ./grammar { is_preface_size, preface_size, understand }
 import ./transcript { Line }
 
 const lead_in: List<Text> = ["You", "said", "yourself,"]
@@ -77,29 +77,23 @@ pub fn spent_points(dispute: Dispute, transcript: [Line]) -> List<Point> {
 }
 
 fn is_quoted(phrasebook: [Clause], said: [Text], transcript: [Line]) -> Bool {
-  words = quotation(phrasebook, said) else return false
+  words = quotation(phrasebook, said)
   transcript.any(line => line.speaker == :player and line.words == words)
 }
 
 // Quotes a statement without its preface.
-fn quotation(phrasebook: [Clause], said: [Text]) -> List<Text>? {
-  claim if understand(phrasebook, said) is not none { result is not none }
-
+fn quotation(phrasebook: [Clause], said: [Text]) -> List<Text> {
   // It's all the rest of the line, word for word, and only prefaces are left out.
-  claim if result is some(words) {
-    parse(phrasebook, said) is some(clauses) and any main in 0..clauses.size {
-      preface = words_of(clauses[..main])
-      (every clause in clauses[..main] { clause.role is :preface })
-        and clauses[main].role is not :preface
-        and words == lead_in + in_quotation_marks(said[preface.size..])
+  claim if understand(phrasebook, said) is not none {
+    any size in 0..=said.size {
+      is_preface_size(phrasebook, said, size)
+        and result == lead_in + in_quotation_marks(said[size..])
     }
   }
 
-  claim if result is some(words) { is_quotation(words) }
+  claim is_quotation(result)
 
-  clauses = try parse(phrasebook, said)
-  main = try clauses.find_where(clause => clause.role is not :preface)
-  lead_in + in_quotation_marks(clauses[main..].flat_map(clause => clause.words))
+  lead_in + in_quotation_marks(said[preface_size(phrasebook, said)..])
 }
 
 fn in_quotation_marks(words: [Text]) -> List<Text> {

@@ -1,8 +1,7 @@
 // Which of the rival's speeches have been heard, going only by the transcript. Speeches that differ
 // only in their flourishes and twists count as one, so each is a recipe.
-import ./clauses { Clause }
 import ./disputes { Dispute }
-import ./grammar { is_at_start }
+import ./grammar { preface_size }
 import ./recipes { Recipe }
 import ./transcript { Line }
 
@@ -10,7 +9,7 @@ import ./transcript { Line }
 pub fn heard_speeches(dispute: Dispute, transcript: [Line]) -> List<Recipe> {
   claim every recipe: Recipe {
     result.has(recipe) == any line in transcript {
-      said = after_preface(dispute.phrasebook(), line.words)
+      said = line.words[preface_size(dispute.phrasebook(), line.words)..]
       line.speaker == :rival
         and dispute.recipes().has(recipe)
         and every other in dispute.recipes() { could_be(other, said) == (other == recipe) }
@@ -20,7 +19,7 @@ pub fn heard_speeches(dispute: Dispute, transcript: [Line]) -> List<Recipe> {
   (phrasebook, recipes) = (dispute.phrasebook(), dispute.recipes())
   transcript
     .filter(line => line.speaker == :rival)
-    .filter_map(line => only_match(recipes, after_preface(phrasebook, line.words)))
+    .filter_map(line => only_match(recipes, line.words[preface_size(phrasebook, line.words)..]))
 }
 
 fn only_match(recipes: [Recipe], said: [Text]) -> Recipe? {
@@ -34,10 +33,4 @@ fn could_be(recipe: Recipe, said: [Text]) -> Bool {
     shared = min(said.size, clause.words.size)
     said[..shared] == clause.words[..shared]
   })
-}
-
-fn after_preface(phrasebook: [Clause], words: [Text]) -> [Text] {
-  preface =
-    phrasebook.first_where(it => it.role is :preface and is_at_start(it, words)) else return words
-  words[preface.words.size..]
 }
