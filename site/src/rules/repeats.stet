@@ -22,6 +22,26 @@ pub fn heard_speeches(dispute: Dispute, transcript: [Line]) -> List<Recipe> {
     .filter_map(line => only_match(recipes, line.words[preface_size(phrasebook, line.words)..]))
 }
 
+// Leaves out the speeches that have been heard, and any group that this empties. If they've all
+// been heard, any of them may come again.
+pub fn unheard_first(groups: [List<Recipe>], heard: [Recipe]) -> List<List<Recipe>> {
+  claim result.is_empty() == groups.is_empty()
+  claim if groups.all(group => not group.is_empty()) { result.all(group => not group.is_empty()) }
+  claim every kept in result {
+    every recipe in kept {
+      (any group in groups { group.has(recipe) })
+        and (not heard.has(recipe) or every group in groups {
+          every other in group { heard.has(other) }
+        })
+    }
+  }
+
+  unheard = groups
+    .map(group => group.filter(recipe => not heard.has(recipe)))
+    .filter(group => not group.is_empty())
+  if unheard.is_empty() { groups } else { unheard }
+}
+
 fn only_match(recipes: [Recipe], said: [Text]) -> Recipe? {
   found = try recipes.first_where(recipe => could_be(recipe, said))
   if recipes.all(other => other == found or not could_be(other, said)) { found } else { none }

@@ -1,16 +1,15 @@
 // What the rival says next. The rival has no memory but the transcript, and even the dice are
 // seeded from its words.
 import random { Rng }
-import ./answers { answer_in, demand_just_conceded }
-import ./clauses { Clause, Point, words_of }
+import ./aims { Aim, aims_for, at_issue }
+import ./answers { demand_just_conceded }
+import ./clauses { Clause, words_of }
 import ./disputes { Dispute, Move }
-import ./judge { Record }
+import ./moves { next_move, provoked_move }
 import ./prefaces
 import ./recipes { Recipe, pick, retraction }
-import ./repeats { heard_speeches }
-import ./transcript { Line, dice, last_rival_line, rival_turns }
-
-type Aim = argue(Point) | retract(Point) | digress | bluster | accuse
+import ./repeats { heard_speeches, unheard_first }
+import ./transcript { Line, dice, rival_turns }
 
 // The dispute has to be open, so that there's oil in the lamp and a demand left to argue about.
 pub fn next_speech(dispute: Dispute, transcript: [Line]) -> List<Text> {
@@ -31,7 +30,7 @@ pub fn next_speech(dispute: Dispute, transcript: [Line]) -> List<Text> {
 
   var rng = dice(transcript)
   recipe = choose_recipe(dispute, transcript, edit rng)
-  preface = pick(fitting_prefaces(transcript, dispute.record(transcript)), edit rng)
+  preface = pick(prefaces.for_next_speech(transcript, dispute.record(transcript)), edit rng)
   body = recipe.build(edit rng)
 
   // These are the preface, the recipe and the body that the claim says there are.
@@ -49,27 +48,83 @@ fn choose_recipe(dispute: Dispute, transcript: [Line], edit rng: Rng) -> Recipe 
 
   (record, heard) = (dispute.record(transcript), heard_speeches(dispute, transcript))
   move = next_move(dispute, transcript)
-  aim = choose_aim(move, at_issue(move, dispute, transcript), dispute, record, heard, edit rng)
-  recipes = recipes_for(dispute, aim)
-  prove not recipes.is_empty() by { cases aim }
-  prove every candidate in recipes { is_fitting_recipe(candidate, dispute, transcript) } by {
-    cases aim
-  }
+  aims = aims_for(move, at_issue(move, dispute, transcript), record)
+  fitting = aims.map(aim => aim.recipes(dispute))
+  groups = unheard_first(fitting, heard)
+
+  proof aims_give_the_speeches_that_fit(dispute, transcript, move, aims)
 
   // The first speech is only ever about the prize, but nothing has been heard by then.
   prove if rival_turns(transcript) == 0 {
     every recipe: Recipe { not heard.has(recipe) }
   }
 
-  prove if rival_turns(transcript) > 0 and are_all_heard(recipes, heard) {
-    every other: Recipe {
-      if is_fitting_recipe(other, dispute, transcript) { heard.has(other) }
+  // The dice choose the demand, if the move is about one, and then the speech. One roll more or
+  // fewer would change every hearing.
+  group = if move is :argue | :retract { pick(groups, edit rng) } else { groups[0] }
+  chosen = pick(group, edit rng)
+  prove groups.has(group) and group.has(chosen)
+  prove any whole in fitting { whole.has(chosen) }
+  prove any aim in aims { aim.recipes(dispute).has(chosen) }
+  prove is_fitting_recipe(chosen, dispute, transcript)
+  prove if heard.has(chosen) {
+    every whole in fitting {
+      every other in whole { heard.has(other) }
     }
+  }
+
+  prove if heard.has(chosen) {
+    every aim in aims {
+      every other in aim.recipes(dispute) { heard.has(other) }
+    }
+  }
+
+  chosen
+}
+
+proof fn aims_give_the_speeches_that_fit(
+  dispute: Dispute,
+  transcript: [Line],
+  move: Move,
+  aims: [Aim],
+) {
+  require dispute.outcome(transcript) is none, due_move(dispute, transcript) == move
+  require aims == aims_for(move, at_issue(move, dispute, transcript), dispute.record(transcript))
+
+  claim not aims.is_empty()
+  claim every aim in aims { not aim.recipes(dispute).is_empty() }
+  claim every aim in aims {
+    every recipe in aim.recipes(dispute) { is_fitting_recipe(recipe, dispute, transcript) }
+  }
+
+  claim every recipe: Recipe {
+    if rival_turns(transcript) > 0 and is_fitting_recipe(recipe, dispute, transcript) {
+      any aim in aims { aim.recipes(dispute).has(recipe) }
+    }
+  }
+
+  prove every aim in aims { not aim.recipes(dispute).is_empty() } by { cases aim }
+  prove every aim in aims {
+    every recipe in aim.recipes(dispute) { is_fitting_recipe(recipe, dispute, transcript) }
   } by {
     cases aim
   }
 
-  pick(freshest(recipes, recipe => not heard.has(recipe)), edit rng)
+  prove every recipe: Recipe {
+    if rival_turns(transcript) > 0 and is_fitting_recipe(recipe, dispute, transcript) {
+      match move {
+        :argue | :retract => any point in dispute.demands {
+          (aims.has(:argue(point)) and Aim.argue(point).recipes(dispute).has(recipe))
+            or (aims.has(:retract(point)) and recipe == retraction(point))
+        }
+        :digress => aims.has(:digress)
+        :bluster => aims.has(:bluster)
+        :accuse => aims.has(:accuse)
+      }
+    }
+  } by {
+    cases move
+  }
 }
 
 // However the script and the transcript go, the rival never unsays what doesn't stand.
@@ -136,114 +191,4 @@ spec fn due_move(dispute: Dispute, transcript: [Line]) -> Move? {
     :fixed(moves) => moves.get(rival_turns(transcript))
     :answered(_) => provoked_move(dispute, transcript)
   }
-}
-
-fn next_move(dispute: Dispute, transcript: [Line]) -> Move {
-  match dispute.plan {
-    :fixed(moves) => moves[rival_turns(transcript)]
-    :answered(_) => provoked_move(dispute, transcript)
-  }
-}
-
-// The first speech has no answer to go by, and is an argument.
-fn provoked_move(dispute: Dispute, transcript: [Line]) -> Move {
-  claim if rival_turns(transcript) == 0 { result is :argue }
-
-  if rival_turns(transcript) > 0
-      and answer_in(transcript[transcript.size - 1].words) is some(answer) {
-    return answer.provokes(dispute, transcript)
-  }
-
-  :argue
-}
-
-// The demands that the move may be about.
-fn at_issue(move: Move, dispute: Dispute, transcript: [Line]) -> List<Point> {
-  if rival_turns(transcript) == 0 { return [dispute.prize()] }
-  if move is :retract
-      and dispute.round() is :appeal
-      and demand_just_conceded(dispute, transcript) is some(point) {
-    return [point]
-  }
-
-  dispute.demands
-}
-
-fn choose_aim(
-  move: Move,
-  demands: [Point],
-  dispute: Dispute,
-  record: Record,
-  heard: [Recipe],
-  edit rng: Rng,
-) -> Aim {
-  // The rival never takes back what wasn't said, or wastes an argument on what's been conceded.
-  claim if result is :retract(point) { record.holds(point) }
-  claim if result is :argue(point) { demands.has(point) and not record.holds(point) }
-
-  // The plan is followed, except that there may be nothing to retract.
-  spec can_retract = move is :retract and any point in demands { record.holds(point) }
-  claim match result {
-    :retract(point) => can_retract and demands.has(point)
-    :argue(_) => move is :argue | :retract and not can_retract
-    :digress => move is :digress
-    :bluster => move is :bluster
-    :accuse => move is :accuse
-  }
-
-  // A demand whose speeches have all been heard is chosen only if that's so of the others too.
-  claim if are_all_heard(recipes_for(dispute, result), heard) {
-    every point in demands {
-      match result {
-        :retract(_) if record.holds(point) =>
-          are_all_heard(recipes_for(dispute, :retract(point)), heard)
-        :argue(_) if not record.holds(point) =>
-          are_all_heard(recipes_for(dispute, :argue(point)), heard)
-        else => true
-      }
-    }
-  }
-
-  conceded = demands.filter(point => record.holds(point))
-  match move {
-    :retract if not conceded.is_empty() =>
-      :retract(pick(freshest(conceded, point => not heard.has(retraction(point))), edit rng))
-    :retract | :argue => {
-      open = demands.filter(point => not record.holds(point))
-      fresh = freshest(open, point => not are_all_heard(recipes_for(dispute, :argue(point)), heard))
-      :argue(pick(fresh, edit rng))
-    }
-    :digress => :digress
-    :bluster => :bluster
-    :accuse => :accuse
-  }
-}
-
-fn recipes_for(dispute: Dispute, aim: Aim) -> List<Recipe> {
-  match aim {
-    :argue(point) => dispute.arguments.filter(recipe => recipe.risks(point))
-    :retract(point) => [retraction(point)]
-    :digress => dispute.digressions
-    :bluster => dispute.blusters
-    :accuse => dispute.accusations
-  }
-}
-
-// Leaves out the choices that aren't fresh, unless that's all of them.
-fn freshest<T: Equal + Copy>(choices: [T], is_fresh: fn(T) -> Bool) -> List<T> {
-  claim result.is_empty() == choices.is_empty()
-  claim every choice in result {
-    choices.has(choice) and (is_fresh(choice) or not choices.any(is_fresh))
-  }
-
-  fresh = choices.filter(is_fresh)
-  if fresh.is_empty() { choices } else { fresh }
-}
-
-fn are_all_heard(recipes: [Recipe], heard: [Recipe]) -> Bool { recipes.all(it => heard.has(it)) }
-
-fn fitting_prefaces(transcript: [Line], record: Record) -> List<Clause> {
-  last = last_rival_line(transcript) else return prefaces.to_begin
-  if record.meanings[last] is some(:concedes(point)) { return prefaces.after_conceding(point) }
-  if transcript[last].is_cut_off { prefaces.after_a_cut } else { prefaces.after_finishing }
 }
