@@ -42,10 +42,6 @@ pub fn parse(phrasebook: [Clause], words: [Text]) -> List<Clause>? {
   while used < words.size {
     // The clauses so far spell out exactly the words that have been used.
     invariant 0 <= used <= words.size and words_of(clauses) == words[..used]
-    invariant every i, earlier in clauses {
-      words_of(clauses[..i]).size <= words.size
-        and leading_clause(phrasebook, words[words_of(clauses[..i]).size..]) == earlier
-    }
 
     clause = try leading_clause(phrasebook, words[used..])
     used += clause.words.size

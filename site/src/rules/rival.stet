@@ -49,36 +49,14 @@ fn choose_recipe(dispute: Dispute, transcript: [Line], edit rng: Rng) -> Recipe 
   (record, heard) = (dispute.record(transcript), heard_speeches(dispute, transcript))
   move = next_move(dispute, transcript)
   aims = aims_for(move, at_issue(move, dispute, transcript), record)
-  fitting = aims.map(aim => aim.recipes(dispute))
-  groups = unheard_first(fitting, heard)
-
   proof aims_give_the_speeches_that_fit(dispute, transcript, move, aims)
-
-  // The first speech is only ever about the prize, but nothing has been heard by then.
-  prove if rival_turns(transcript) == 0 {
-    every recipe: Recipe { not heard.has(recipe) }
-  }
+  groups = unheard_first(aims.map(aim => aim.recipes(dispute)), heard)
 
   // The dice choose the demand, if the move is about one, and then the speech. One roll more or
   // fewer would change every hearing.
   group = if move is :argue | :retract { pick(groups, edit rng) } else { groups[0] }
   chosen = pick(group, edit rng)
-  prove groups.has(group) and group.has(chosen)
-  prove any whole in fitting { whole.has(chosen) }
   prove any aim in aims { aim.recipes(dispute).has(chosen) }
-  prove is_fitting_recipe(chosen, dispute, transcript)
-  prove if heard.has(chosen) {
-    every whole in fitting {
-      every other in whole { heard.has(other) }
-    }
-  }
-
-  prove if heard.has(chosen) {
-    every aim in aims {
-      every other in aim.recipes(dispute) { heard.has(other) }
-    }
-  }
-
   chosen
 }
 
@@ -97,19 +75,15 @@ proof fn aims_give_the_speeches_that_fit(
     every recipe in aim.recipes(dispute) { is_fitting_recipe(recipe, dispute, transcript) }
   }
 
+  // None is left out, except from the first speech. That's only ever about the prize, but nothing
+  // has been heard by then.
   claim every recipe: Recipe {
     if rival_turns(transcript) > 0 and is_fitting_recipe(recipe, dispute, transcript) {
       any aim in aims { aim.recipes(dispute).has(recipe) }
     }
   }
 
-  prove every aim in aims { not aim.recipes(dispute).is_empty() } by { cases aim }
-  prove every aim in aims {
-    every recipe in aim.recipes(dispute) { is_fitting_recipe(recipe, dispute, transcript) }
-  } by {
-    cases aim
-  }
-
+  // This says which aim it is, for each move.
   prove every recipe: Recipe {
     if rival_turns(transcript) > 0 and is_fitting_recipe(recipe, dispute, transcript) {
       match move {
