@@ -8,41 +8,42 @@ import ./rules/pacing { time_to_next_word }
 import ./saved
 import ./sound
 
-// An interruption that comes late would land on an answer, so none is taken for this long.
-const answer_delay = 500ms
-
-// A second press on Carry on would land on the stage, so the stage takes none for this long.
-const settling_time = 500ms
+// A guard turns away presses that were meant for something else, for as long as its action runs.
+const guard_time = 500ms
 
 pub var quarrel = Quarrel.goat
 
 // This is none while the playbill is showing.
 pub var current: Hearing? = none
 pub var is_paused = false
-var has_delay_passed = false
 
 pub live is_in_session = @current is some(open) and open.outcome is none
 live is_waiting = @current is some(open) and open.is_waiting
-pub live is_taking_answers = @is_waiting and @has_delay_passed and not @is_paused
+pub live is_taking_answers = @is_waiting and not guard_answers.running and not @is_paused
 live position = @current.map(open => (open.transcript.size, open.spoken))
+
+// An interruption that comes late would land on an answer. This runs on during a pause.
+action guard_answers() {
+  restart if running
+
+  await sleep(guard_time)
+}
+
+// A second press on Carry on would land on the stage.
+action guard_stage() {
+  restart if running
+
+  await sleep(guard_time)
+}
 
 // A word's time starts only once the stage can be pressed, so that a pause costs no chance to cut.
 task perform {
-  run while @is_in_session and not @is_paused and not settle.running and not @is_waiting
+  run while @is_in_session and not @is_paused and not guard_stage.running and not @is_waiting
   restart on @position, saved.pace
 
   delay = time_to_next_word(@current else return, saved.pace) else return
   await sleep(delay)
   advance()
-}
-
-task delay_answers {
-  restart on @is_waiting
-
-  @has_delay_passed = false
-  if not @is_waiting { return }
-  await sleep(answer_delay)
-  @has_delay_passed = true
 }
 
 task play_along {
@@ -75,17 +76,20 @@ pub fn begin(round: Round) {
 
 fn advance() {
   if edit @current is some(open) { open.advance() }
+  if @is_waiting { guard_answers() }
   if @current is some(closed) and closed.outcome is not none {
     saved.award(@quarrel, closed.dispute.round(), stars_earned(closed.dispute, closed.transcript))
   }
 }
 
 pub fn interrupt() {
+  if @is_waiting { return }  // A late press mustn't start the guard again.
   if edit @current is some(open) { open.interrupt() }
+  if @is_waiting { guard_answers() }
 }
 
 pub fn interrupt_from_stage() {
-  if not settle.running { interrupt() }
+  if not guard_stage.running { interrupt() }
 }
 
 pub fn choose(answer: Answer) {
@@ -100,11 +104,5 @@ pub fn pause() { @is_paused = @is_in_session }
 
 pub fn resume() {
   @is_paused = false
-  settle()
-}
-
-action settle() {
-  restart if running
-
-  await sleep(settling_time)
+  guard_stage()
 }
