@@ -3,6 +3,7 @@ import ../game
 import ../rules/answers { Answer }
 import ../rules/disputes { Move }
 import ../rules/hearing { Hearing }
+import ./presses { InstantButton }
 
 table forecast(move: Move) -> Str {
   :argue   => "argue"
@@ -27,18 +28,15 @@ pub view Choices(hearing: Hearing) {
   </div>
 }
 
-// As with Interrupt, a press counts as it goes down. So one that began too soon never counts.
 view Choice(hearing: Hearing, answer: Answer) {
   is_possible = hearing.can_choose(answer)
   move = answer.provokes(hearing.dispute, hearing.transcript)
 
-  <button
+  <InstantButton
     id={answer.name}
     class="big"
     disabled={not is_possible or not game.is_taking_answers}
-    on.pointerdown={if event.button == 0 { game.choose(answer) }}
-    on.keydown.enter={if event.repeat { event.prevent_default() }}
-    on.click={if event.click_count == 0 { game.choose(answer) }}
+    on.press={game.choose(answer)}
   >
     <b><span class="wide-only"><kbd>"{Int(answer) + 1}"</kbd>" "</span>{answer.label}</b>
     " "
@@ -49,5 +47,5 @@ view Choice(hearing: Hearing, answer: Answer) {
         "No keepsake to spend"
       }
     </small>
-  </button>
+  </InstantButton>
 }

@@ -6,9 +6,12 @@ import ../rules/answers { Answer }
 import ../rules/hearing { Hearing }
 import ../saved
 import ./choices { Choices }
+import ./presses { InstantButton }
 
 pub type Control = interrupt | next_word | pause | choose(Answer)
 
+// Keep this as one list, and pass it on whole. Stet 56 loses app.stet's proof about muting if it's
+// filtered, joined or given a second list beside it. So every recess shows the answers' keys too.
 pub const commands: List<Command<Control>> = [
   Command { id: :interrupt, label: "Interrupt", keys: "space" },
   Command { id: :next_word, label: "Next word, if the pace is untimed", keys: "n" },
@@ -25,15 +28,6 @@ pub fn run(control: Control) {
     :pause => game.pause()
     :choose(answer) => game.choose(answer)
   }
-}
-
-// A press counts as it goes down, since the next word may be out by the time it comes up.
-fn press(event: PointerEvent) {
-  if event.button == 0 { game.interrupt() }
-}
-
-pub fn press_stage(event: PointerEvent) {
-  if event.button == 0 { game.interrupt_from_stage() }
 }
 
 pub view Controls(hearing: Hearing) {
@@ -54,20 +48,15 @@ pub view Controls(hearing: Hearing) {
 }
 
 view SpeechButtons(is_ready: Bool) {
-  <button
+  <InstantButton
     id="interrupt"
     class="primary big"
     class.waiting={not is_ready}
     autofocus
-    on.pointerdown={press(event)}
-    on.keydown.enter={if event.repeat { event.prevent_default() }}
-    on.click={
-      // A click with no count comes from a key or a screen reader, so no pointer went down.
-      if event.click_count == 0 { game.interrupt() }
-    }
+    on.press={game.interrupt()}
   >
     "Interrupt!"
-  </button>
+  </InstantButton>
   if saved.pace is :untimed {
     <button class="big" on.click={game.ask_for_word()}>"Next word"</button>
   }

@@ -7,7 +7,8 @@ import ../rules/transcript { Line, last_rival_line }
 import ../stage/puppet { Pose }
 import ../stage/theatre { Scene, Theatre }
 import ./captions { Swallowed, Words }
-import ./controls { Controls, press_stage }
+import ./controls { Controls }
+import ./presses { is_press }
 import ./ruling { Ruling }
 import ./slate { Slate }
 
@@ -18,7 +19,7 @@ pub view Court(hearing: Hearing) {
     <Theatre
       quarrel={game.quarrel}
       scene={scene_of(hearing, record)}
-      on.pointerdown={press_stage(event)}
+      on.pointerdown={if is_press(event) { game.interrupt_from_stage() }}
     >
       <RivalCaption hearing={hearing} record={record}/>
       <PlayerCaption hearing={hearing}/>
